@@ -1,0 +1,55 @@
+// after-sunset --listen HOST:PORT [--data DIR]
+//
+// A family chat broker that delivers posts by each household's own Ramadan timetable. HOUSEHOLDS
+// lists the family as name:token pairs. README.md describes the protocol.
+import cli
+import net
+import system
+import tasks
+import server/config
+import server/listener
+import server/saved_state
+import ./household { Name }
+import ./state { database }
+import ./talk
+
+data Options is cli.Cli {
+  listen: net.Address,  // where households connect
+  data: cli.File?,      // the folder that holds timetables and posts (data by default)
+}
+
+fn read_family() -> talk.Family {
+  tokens = config.tokens_from_env("HOUSEHOLDS")
+  var names = List<Name>()
+  for text in tokens.names() {
+    name = Name.of(text)
+      else fail config.exit_error(2, "a name in HOUSEHOLDS has to be one word of at most 64 bytes")
+    names.push(name)
+  }
+
+  talk.Family { tokens, names }
+}
+
+fn serve(address: net.Address, family: talk.Family) {
+  has_listened = listener.serve(
+    address.host,
+    address.port,
+    talk.options,
+    port => Console.line("listening on {address.line_with_port(port)}"),
+    connection => talk.handle_connection(edit connection, family),
+    talk.send_goodbye,
+  )
+  if not has_listened { tasks.quit(1) }
+}
+
+// The exit code is 2 for a bad setting, 3 if the data is in use, 4 if it's damaged, and 1 for any
+// other failure.
+fn main() {
+  system.private_file_modes()  // so that this machine's other users can't read what it saves
+  options = cli.read<Options>("after-sunset")
+  family = read_family()
+  data: Path = options.data?.path() else "data"
+  with saved_state.Store = database.open_in(data) {
+    database.upkeep().run(() => serve(options.listen, family))
+  }
+}
