@@ -1,12 +1,17 @@
-// Carries out requests and words the replies. Nothing here waits.
-import ./household { Household, Name }
+// The requests that write. Each edits a draft of the State, which is discarded if it's rejected.
+import ./household { Name }
 import ./protocol { Command }
+import ./rejection { Rejection }
 import ./state { State }
 
-pub fn run(edit state: State, caller: Name, command: Command) -> Text {
+// Returns the reply.
+pub fn run(edit state: State, caller: Name, command: Command) -> Text fails Rejection {
   match command {
-    :start(ramadan) => state.households.put(caller, Household { ramadan })
+    :set(setting) => {
+      var household = state.household(caller)
+      household.apply(setting)
+      state.households.put(caller, household)
+      "OK\n"
+    }
   }
-
-  "OK\n"
 }

@@ -1,5 +1,9 @@
 // What a household has told the broker about itself.
 import time
+import ./rejection { Rejection }
+import ./timetable { Row }
+
+const max_rows = 1_000
 
 pub type Name = Text where 1 <= it.size <= 64 and is_one_word(it)
 
@@ -10,6 +14,28 @@ fn is_one_word(text: Str) -> Bool {
 pub type MonthLength = Int where 29 <= it <= 30
 
 // `first` is the date of the first fast, on the household's own calendar.
-pub data Ramadan { first: time.Date, length: MonthLength }
+pub data Ramadan { first: time.Date, length: MonthLength } where first.year < 9999
 
-pub data Household { ramadan: Ramadan? = none }
+pub fn Ramadan.dates(self) -> List<time.Date> {
+  List.filled_by(
+    @length,
+    days => @first.plus_days(days) else panic("the calendar has a year to go"),
+  )
+}
+
+// Rows are kept by date and not by day of Ramadan. When the moon is sighted a day later than
+// expected, the start date moves, but each date's sunset stays where it was.
+pub data Household { ramadan: Ramadan? = none, rows: Map<time.Date, Row> = Map() }
+
+pub type Setting = start(Ramadan) | day(time.Date, Row) | drop(time.Date)
+
+pub fn Household.apply(edit self, setting: Setting) fails Rejection {
+  match setting {
+    :start(ramadan) => @ramadan = ramadan
+    :day(date, row) => {
+      if @rows.size >= max_rows and not @rows.has(date) { fail Rejection.rows }
+      @rows[date] = row
+    }
+    :drop(date) => _ = @rows.swap_remove(date)
+  }
+}

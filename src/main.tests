@@ -1,5 +1,5 @@
 // These tests run the real main on a simulated network, disk and clock.
-import server/scenarios { checkpoint, send_sigterm, write_bytes }
+import server/scenarios { checkpoint, power_loss, send_sigterm, start, write_bytes }
 
 with scenarios
 
@@ -49,5 +49,19 @@ test "a shutdown doesn't wait for an idle reader" {
     send_sigterm()
     expect since.exit_codes() == [0]
     expect checkpoint().at - since.at < 1000
+  })
+}
+
+test "a timetable survives a power failure, and is only its own household's" {
+  with_broker(() => {
+    _ = send("before", hello("london"))
+    expect send("before", "START 2027-02-08 30") == "OK"
+    expect send("before", "DAY 2027-02-08 05:00 05:40 17:03 +00:00") == "OK"
+
+    power_loss()
+    start([])
+    for name in ["london", "jakarta"] { _ = send(name, hello(name)) }
+    expect send("london", "TIMETABLE").starts_with("DAY 1 2027-02-08 05:00 05:40 17:03 +00:00\n")
+    expect send("jakarta", "TIMETABLE") == "OK"
   })
 }

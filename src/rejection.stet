@@ -5,6 +5,10 @@ pub table Rejection | advice: Str {
   usage             | "an argument is missing, extra or misspelled"
   date              | "write a date as 2027-02-08"
   length            | "Ramadan has 29 or 30 days"
+  time              | "write a time as 17:03, 23:50-1 or 00:04+1"
+  offset            | "write an offset as +05:30, from -12:00 to +14:00"
+  order             | "give suhoor, then a dawn on that date, then sunset"
+  rows              | "your timetable is full, so DROP some old dates"
   long              | "that line is too long"
   busy              | "try again later"
   unsaved           | "the broker couldn't save that, and nothing has changed"

@@ -8,6 +8,7 @@ import server/rules
 import ./commands
 import ./household { Name }
 import ./protocol
+import ./queries
 import ./rejection { Rejection }
 import ./state { database }
 
@@ -59,8 +60,11 @@ fn sign_in(socket: net.Conn, line: [u8], family: Family) -> Name fails Rejection
 }
 
 fn respond(caller: Name, line: [u8]) -> Text {
-  command = protocol.parse(line)
-  database.change(rules.no_caller(), (state, _) => commands.run(edit state, caller, command))
+  match protocol.parse(line) {
+    :query(query) => queries.run(database.state(), caller, query)
+    :command(command) =>
+      database.change(rules.no_caller(), (state, _) => commands.run(edit state, caller, command))
+  }
 }
 
 fn refusal(reason: Rejection) -> Text { "ERR {reason.name} {reason.advice}\n" }

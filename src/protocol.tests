@@ -1,0 +1,27 @@
+test "a row reads back as it was written" (row: Row) {
+  expect parse("DAY 2027-02-08 {row.words()}") is :command(:set(:day(_, found))) and found == row
+}
+
+test "no line panics the parser" (line: List<u8>, words: List<Text>) {
+  _ = parse(line) catch _ {}
+  _ = parse_hello(line) catch _ {}
+  for command in ["START", "DAY", "DROP"] {
+    _ = parse("{command} {words.join(" ")}") catch _ {}
+  }
+}
+
+expect parse("DAY 2049-06-21 23:50-1 01:10 00:04+1 -03:30")
+  is :command(:set(:day(_, Row { suhoor: -10, dawn: 70, sunset: 1444, offset: -210 })))
+
+expect parse("START 2027-02-08") fails :usage
+expect parse("START 2027-02-30 30") fails :date
+expect parse("START 9999-12-31 30") fails :date
+expect parse("START 2027-02-08 28") fails :length
+expect parse("DAY 2027-02-08 5:00 05:40 17:03 +00:00") fails :time
+expect parse("DAY 2027-02-08 05:00 05:40 17:03+1 +00:00") fails :time
+expect parse("DAY 2027-02-08 05:00 05:40 17:03 07:00") fails :offset
+expect parse("DAY 2027-02-08 05:00 05:40 17:03 +14:01") fails :offset
+
+// A sunset on the 12-hour clock isn't taken for the next morning.
+expect parse("DAY 2027-02-08 05:00 05:40 05:03 +00:00") fails :order
+expect parse("DAY 2027-02-08 05:40 05:40 17:03 +00:00") fails :order
