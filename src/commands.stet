@@ -1,11 +1,13 @@
 // The requests that write. Each edits a draft of the State, which is discarded if it's rejected.
+import ./delivery
 import ./household { Name }
 import ./protocol { Command }
 import ./rejection { Rejection }
 import ./state { State }
 
 // Returns the reply.
-pub fn run(edit state: State, caller: Name, command: Command) -> Text fails Rejection {
+pub fn run(edit state: State, caller: Name, command: Command, family: [Name], now: Moment) -> Text
+    fails Rejection {
   match command {
     :set(setting) => {
       var household = state.household(caller)
@@ -13,5 +15,6 @@ pub fn run(edit state: State, caller: Name, command: Command) -> Text fails Reje
       state.households.put(caller, household)
       "OK\n"
     }
+    :post(draft) => "OK {delivery.publish(edit state, caller, draft, family, now)}\n"
   }
 }

@@ -26,3 +26,14 @@ test "a full timetable can still be corrected, and DROP makes room" {
   expect broker.ask("london", "DROP 1970-01-01") == ["OK"]
   expect broker.ask("london", "DAY 2027-02-08 {times}") == ["OK"]
 }
+
+test "a household's quota of posts is its own, and comes back after a day" {
+  var broker = Broker { family: ["london"] }
+  for _ in 0..5_000 { broker.ask("london", "POST hello") }
+
+  expect broker.ask("london", "POST hello") fails :quota
+  broker.ask("jakarta", "POST mine")
+  broker.now += 24h
+  broker.ask("london", "POST again")
+  expect broker.inbox("london")[5_000..] == ["mine", "again"]
+}

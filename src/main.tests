@@ -1,5 +1,9 @@
 // These tests run the real main on a simulated network, disk and clock.
-import server/scenarios { checkpoint, power_loss, send_sigterm, start, write_bytes }
+import tasks
+import server/scenarios {
+  checkpoint, close, move_clock, power_loss, send_sigterm, set_disk_fault, start, write_bytes,
+}
+import ./harness { utc }
 
 with scenarios
 
@@ -14,11 +18,23 @@ fn send(connection: Str, line: Str) -> Text {
   write_bytes(connection, "{line}\n", 5s).bytes().utf8_lossy().trim_end()
 }
 
-fn hello(name: Str) -> Text { "HELLO {name}-0123456789abcdef" }
+fn receive(connection: Str) -> Text {
+  write_bytes(connection, "", 5s).bytes().utf8_lossy().trim_end()
+}
+
+// Returns the last word of each message in what a connection was sent.
+fn last_words(received: Str) -> List<Text> {
+  messages = received.lines().filter(line => line.starts_with("MSG "))
+  messages.map(line => copy (line.words().last() else ""))
+}
+
+fn set_clock(to: Str) { move_clock(utc(to) - Moment.from_ms(checkpoint().at)) }
+
+fn hello(name: Str, seen: Str = "0") -> Text { "HELLO {name}-0123456789abcdef {seen}" }
 
 test "a household signs in by its token, and gives its start date" {
   with_broker(() => {
-    expect send("london", hello("london")) == "OK london"
+    expect send("london", hello("london")) == "OK london 0"
     expect send("london", "START 2027-02-08 31") == "ERR length Ramadan has 29 or 30 days"
     expect send("london", "\r\nSTART 2027-02-08 30\r") == "OK"
   })
@@ -63,5 +79,59 @@ test "a timetable survives a power failure, and is only its own household's" {
     for name in ["london", "jakarta"] { _ = send(name, hello(name)) }
     expect send("london", "TIMETABLE").starts_with("DAY 1 2027-02-08 05:00 05:40 17:03 +00:00\n")
     expect send("jakarta", "TIMETABLE") == "OK"
+  })
+}
+
+test "an ordinary post goes at once to every connection, and only once" {
+  with_broker(() => {
+    for name in ["london", "jakarta"] { _ = send(name, hello(name)) }
+    _ = send("tablet", hello("jakarta"))
+    set_clock("02-08 09:00")
+
+    message = "MSG 1 1 london 2027-02-08T09:00:00Z Ramadan Mubarak"
+    expect send("london", "POST Ramadan Mubarak").ends_with("OK 1\n{message}")
+    for name in ["jakarta", "tablet"] {
+      expect receive(name) == message
+      expect receive(name) == ""
+    }
+  })
+}
+
+test "a reader who reconnects goes on from the last message that they saw" {
+  with_broker(() => {
+    for name in ["london", "jakarta"] { _ = send(name, hello(name)) }
+    _ = send("london", "POST one")
+    expect last_words(receive("jakarta")) == ["one"]
+    close("jakarta")
+    _ = send("london", "POST two")
+
+    expect last_words(send("jakarta", hello("jakarta", "1"))) == ["two"]
+    expect send("tablet", hello("jakarta", "new")) == "OK jakarta 2"
+    expect send("confused", hello("jakarta", "3")).starts_with("ERR seen")
+  })
+}
+
+test "a post that can't be saved is sent to nobody" {
+  with_broker(() => {
+    for name in ["london", "jakarta"] { _ = send(name, hello(name)) }
+    set_disk_fault(:full)
+    expect send("london", "POST lost").starts_with("ERR unsaved")
+    expect receive("jakarta") == ""
+
+    set_disk_fault(:ok)
+    _ = send("london", "POST kept")
+    expect last_words(receive("jakarta")) == ["kept"]
+  })
+}
+
+test "clients that sign in and post at the same time each get every post once, in one order" {
+  with_broker(() => {
+    seen = simulate(only: [], () => tasks.map_index(3, i => {
+      first = send("client-{i}", "{hello("london")}\nPOST {i}")
+      last_words("{first}\n{receive("client-{i}")}")
+    }))
+
+    expect seen[0].sorted() == ["0", "1", "2"]
+    expect seen.all(words => words == seen[0])
   })
 }

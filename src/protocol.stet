@@ -1,32 +1,48 @@
 // Parses a client's lines.
 import time
 import ./household { MonthLength, Ramadan, Setting }
+import ./posts { Body, Draft }
 import ./rejection { Rejection }
 import ./timetable { ClockTime, Row }
 
 pub type Request = command(Command) | query(Query)
-pub type Command = set(Setting)
+pub type Command = set(Setting) | post(Draft)
 pub type Query = | timetable
 
-// Returns the token in a connection's first line.
-pub fn parse_hello(line: [u8]) -> Text fails Rejection {
+// A connection's first line. `seen` is how much of its inbox the client already has, or none if it
+// only wants what's released from now on.
+pub data Hello { token: Text, seen: Size? }
+
+pub fn parse_hello(line: [u8]) -> Hello fails Rejection {
   text = line.utf8() else fail Rejection.denied
-  ["HELLO", token] = text.words().list() else fail Rejection.denied
-  token
+  match text.words().list() {
+    ["HELLO", token, "new"] => Hello { token, seen: none }
+    ["HELLO", token, seen] => Hello {
+      token,
+      seen: some(parse_count(seen) else fail Rejection.seen),
+    }
+    ["HELLO", _] => fail Rejection.seen
+    else => fail Rejection.denied
+  }
 }
 
 pub fn parse(line: [u8]) -> Request fails Rejection {
-  text = line.utf8() else fail Rejection.unknown
+  text = line.utf8() else fail Rejection.text
   match text.words().list() {
     ["START", first, length] => :command(:set(:start(parse_ramadan(first, length))))
     ["DAY", date, suhoor, dawn, sunset, offset] =>
       :command(:set(:day(parse_date(date), parse_row(suhoor, dawn, sunset, offset))))
     ["DROP", date] => :command(:set(:drop(parse_date(date))))
+    ["POST", ..] => :command(:post(Draft { body: parse_body(text, 1) }))
     ["TIMETABLE"] => :query(:timetable)
     ["START" | "DAY" | "DROP" | "TIMETABLE", ..] => fail Rejection.usage
     else => fail Rejection.unknown
   }
 }
+
+fn parse_count(word: Str) -> Size? { Size.of(try word.parse_digits(10)) }
+
+// ## Timetables
 
 fn parse_date(word: Str) -> time.Date {
   date = time.Date.parse(word) else fail Rejection.date
@@ -48,4 +64,16 @@ fn parse_row(suhoor_word: Str, dawn_word: Str, sunset_word: Str, offset_word: St
   offset = timetable.parse_offset(offset_word) else fail Rejection.offset
   if not (suhoor < dawn < sunset and 0 <= dawn < timetable.minutes_per_day) { fail Rejection.order }
   Row { suhoor, dawn, sunset, offset }
+}
+
+// ## Posts
+
+// Returns the rest of a line after its first few words, with the spaces inside it kept.
+fn parse_body(line: Str, words_before: Size) -> Body {
+  var rest = line.trim()
+  for word in line.words().list().first_items(words_before) {
+    rest = rest.trim_prefix(word).trim_start()
+  }
+
+  Body.of(rest) else fail Rejection.text
 }

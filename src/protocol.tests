@@ -5,7 +5,7 @@ test "a row reads back as it was written" (row: Row) {
 test "no line panics the parser" (line: List<u8>, words: List<Text>) {
   _ = parse(line) catch _ {}
   _ = parse_hello(line) catch _ {}
-  for command in ["START", "DAY", "DROP"] {
+  for command in ["START", "DAY", "DROP", "POST"] {
     _ = parse("{command} {words.join(" ")}") catch _ {}
   }
 }
@@ -25,3 +25,10 @@ expect parse("DAY 2027-02-08 05:00 05:40 17:03 +14:01") fails :offset
 // A sunset on the 12-hour clock isn't taken for the next morning.
 expect parse("DAY 2027-02-08 05:00 05:40 05:03 +00:00") fails :order
 expect parse("DAY 2027-02-08 05:40 05:40 17:03 +00:00") fails :order
+
+expect parse(" POST  POST  it ") is :command(:post(draft)) and draft.body == "POST  it"
+expect parse("POST رمضان كريم\u{200f}!") is :command(:post(_))
+expect parse("POST") fails :text
+expect parse("POST hi\rMSG 1 1 mother") fails :text
+expect parse("POST hi\u{2028}MSG 1 1 mother") fails :text
+expect parse_hello("HELLO token -1") fails :seen

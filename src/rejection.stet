@@ -9,6 +9,9 @@ pub table Rejection | advice: Str {
   offset            | "write an offset as +05:30, from -12:00 to +14:00"
   order             | "give suhoor, then a dawn on that date, then sunset"
   rows              | "your timetable is full, so DROP some old dates"
+  seen              | "after the token, give the number of the last MSG that you saw, 0 or new"
+  text              | "a post needs some text, in UTF-8, with no control characters"
+  quota             | "you have posted too much today"
   long              | "that line is too long"
   busy              | "try again later"
   unsaved           | "the broker couldn't save that, and nothing has changed"

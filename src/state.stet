@@ -1,11 +1,36 @@
 // The stored data, and the rules that every change to it has to follow.
+import time
 import server/saved_state
 import server/store
 import ./household { Household, Name }
+import ./posts { Post, PostId }
+
+// A copy is one reader's share of a post.
+pub type CopyKey = (Name, PostId)
+
+// `number` is the copy's place in its reader's inbox, counting from 1.
+pub data Release { number: Int, at: Moment }
+pub data ReleaseIndexes { inbox: store.Index<(Name, Int)> }
+
+pub ReleaseIndexes is store.Indexes<CopyKey, Release> {
+  fn add_keys(edit self, key: CopyKey, release: Release) {
+    @inbox.add_unique((key.0, release.number))
+  }
+}
+
+pub data PostIndexes { sent_on: store.Index<(Name, time.Date)> }
+
+pub PostIndexes is store.Indexes<PostId, Post> {
+  fn add_keys(edit self, _id: PostId, post: Post) {
+    @sent_on.add((post.sender, time.date(post.sent)))
+  }
+}
 
 pub type State {
   // A household has no row until it first changes something.
   pub households: store.Table<Name, Household> = store.Table(),
+  pub posts: store.Table<PostId, Post, store.InMemory, PostIndexes> = store.Table(),
+  pub released: store.Table<CopyKey, Release, store.InMemory, ReleaseIndexes> = store.Table(),
 }
 
 pub State is store.Tables
@@ -13,7 +38,23 @@ pub State is store.Tables
 pub const database = saved_state.Database<State>.new()
 
 pub State is saved_state.Stored {
-  fn rules(_before: State, _after: State, edit _tx: saved_state.Tx) {}
+  fn rules(before: State, after: State, edit tx: saved_state.Tx) {
+    posts_are_fixed = after.posts.all_old_rows(before.posts, _ => false)
+    tx.guard_rule("a post is never changed or removed", posts_are_fixed)
+
+    releases_are_final = after.released.all_old_rows(before.released, _ => false)
+    tx.guard_rule("a copy is never released again or taken back", releases_are_final)
+  }
 }
 
 pub fn State.household(self, name: Name) -> Household { @households.get(name) else Household {} }
+
+pub fn State.post(self, id: PostId) -> Post { @posts.get(id) else panic("posts are never removed") }
+
+pub fn State.inbox_size(self, reader: Name) -> Int { @released.count_under(reader) }
+
+// Returns the post at this place in a reader's inbox.
+pub fn State.inbox_entry(self, reader: Name, number: Int) -> PostId {
+  (key, _) = @released.find(it => it.inbox, (reader, number)) else panic("an inbox has no gaps")
+  key.1
+}

@@ -23,21 +23,25 @@ pub const options: listener.Options = listener.Options {
 // `names` has the owner of each token, once.
 pub data Family { tokens: config.Tokens, names: List<Name> }
 
+// `seen` is how much of the household's inbox this client has been sent. A slow client just falls
+// behind, and delays nobody else.
+data Session { caller: Name, seen: Int }
+
 pub fn handle_connection(edit connection: listener.Connection, family: Family) {
   connection.mark_idle()
   hello = connection.read_line(max_line_size)
-  caller = sign_in(connection.socket, hello, family) catch reason {
+  var session = sign_in(connection.socket, hello, family) catch reason {
     return connection.send(refusal(reason))
   }
 
-  connection.send("OK {caller}\n")
+  connection.send("OK {session.caller} {session.seen}\n")
   connection.idle_timeout = forever  // A reader may only listen. TCP keepalive drops a dead one.
   loop {
-    connection.mark_idle()  // A shutdown doesn't wait for a connection that is between requests.
-    line = connection.read_line(max_line_size)
+    send_new_messages(edit connection, edit session)
+    line = read_line_or_news(edit connection, session) else continue
     if line.trim().is_empty() { continue }
 
-    reply = respond(caller, line) catch e {
+    reply = respond(session.caller, line, family.names) catch e {
       match e {
         // The client may be speaking another protocol, so its later lines mustn't run as commands.
         Rejection(:unknown) => return connection.send(refusal(:unknown))
@@ -50,20 +54,45 @@ pub fn handle_connection(edit connection: listener.Connection, family: Family) {
   }
 }
 
-fn sign_in(socket: net.Conn, line: [u8], family: Family) -> Name fails Rejection {
-  token = protocol.parse_hello(line)
-  match auth_throttle.verify_token_text(socket, token, family.tokens) {
+fn sign_in(socket: net.Conn, line: [u8], family: Family) -> Session fails Rejection {
+  hello = protocol.parse_hello(line)
+  caller = match auth_throttle.verify_token_text(socket, hello.token, family.tokens) {
     :valid(name) => Name.of(name) else panic("main has checked every name")
     :invalid => fail Rejection.denied
     :try_later => fail Rejection.busy
   }
+
+  inbox_size = database.state().inbox_size(caller)
+  seen = hello.seen else inbox_size
+  if seen > inbox_size { fail Rejection.seen }  // It would silently miss the next posts.
+  Session { caller, seen }
 }
 
-fn respond(caller: Name, line: [u8]) -> Text {
+fn send_new_messages(edit connection: listener.Connection, edit session: Session) {
+  inbox_size = database.state().inbox_size(session.caller)
+  while session.seen < inbox_size {
+    session.seen += 1
+    connection.send(queries.message(database.state(), session.caller, session.seen))
+  }
+}
+
+// Returns none if a post may have been released before the client's next line arrived.
+fn read_line_or_news(edit connection: listener.Connection, session: Session) -> List<u8>? {
+  news = database.watch(state => state.inbox_size(session.caller) > session.seen) catch e {
+    Log.line("can't watch an inbox: {e}")
+    fail listener.EndReason.aborted
+  }
+
+  connection.mark_idle()  // A shutdown doesn't wait for a connection that is between requests.
+  connection.read_line_or(max_line_size, news.key, () => news.is_due())
+}
+
+fn respond(caller: Name, line: [u8], family: [Name]) -> Text {
   match protocol.parse(line) {
     :query(query) => queries.run(database.state(), caller, query)
-    :command(command) =>
-      database.change(rules.no_caller(), (state, _) => commands.run(edit state, caller, command))
+    :command(command) => database.change(rules.no_caller(), (state, tx) => {
+      commands.run(edit state, caller, command, family, tx.now)
+    })
   }
 }
 
