@@ -1,5 +1,6 @@
 // What a household has told the broker about itself.
 import time
+import ./month { Day, Month, Times }
 import ./rejection { Rejection }
 import ./timetable { Row }
 
@@ -26,6 +27,16 @@ pub fn Ramadan.dates(self) -> List<time.Date> {
 // Rows are kept by date and not by day of Ramadan. When the moon is sighted a day later than
 // expected, the start date moves, but each date's sunset stays where it was.
 pub data Household { ramadan: Ramadan? = none, rows: Map<time.Date, Row> = Map() }
+
+// Returns none until the household has given its start date.
+pub fn Household.month(self) -> Month? {
+  ramadan = try @ramadan
+  Month { days: ramadan.dates().map(date => @day(date)) }
+}
+
+fn Household.day(self, date: time.Date) -> Day {
+  Day { date, times: @rows.get(date).map(row => Times(date, row)) }
+}
 
 pub type Setting = start(Ramadan) | day(time.Date, Row) | drop(time.Date)
 

@@ -1,0 +1,76 @@
+// One household's Ramadan as moments in time, and what can be told from it.
+import time
+import ./timetable { Row }
+
+pub type DayNumber = Int where 1 <= it <= 30
+
+// The moments of a day that a greeting can be addressed to.
+pub type Mark = suhoor | sunset
+
+// What a household has to supply before a copy can be given a time.
+pub type Need = start | day(time.Date) | next_ramadan
+
+pub type Due = at(Moment) | waiting(Need)
+
+// `midnight` is when the date begins on the household's clocks.
+pub data Times { midnight: Moment, suhoor: Moment, dawn: Moment, sunset: Moment }
+
+pub fn Times.new(date: time.Date, row: Row) -> Times {
+  midnight = date.start_of_day() - 1m * row.offset
+  Times {
+    midnight,
+    suhoor: midnight + 1m * row.suhoor,
+    dawn: midnight + 1m * row.dawn,
+    sunset: midnight + 1m * row.sunset,
+  }
+}
+
+pub fn Times.at(self, mark: Mark) -> Moment {
+  match mark {
+    :suhoor => @suhoor
+    :sunset => @sunset
+  }
+}
+
+// `times` is none if the timetable lacks this date.
+pub data Day { date: time.Date, times: Times? }
+
+// By now, this date's sun has set in every time zone, whatever row is supplied for it.
+pub fn Day.over_everywhere(self) -> Moment { @date.start_of_day() + 48h }
+
+// The days of Ramadan, in order.
+pub data Month { days: List<Day> } where not days.is_empty()
+
+// For a missing day, this is only true if it's certain: the date is over everywhere, or the
+// household has reached a later day that it did supply.
+pub fn Month.has_passed(self, day: Day, mark: Mark, now: Moment) -> Bool {
+  if day.times is some(times) { return times.at(mark) < now }
+
+  now >= day.over_everywhere() or @days.any(later => {
+    times = later.times else return false
+
+    // A sunset can be after midnight, so it takes the next predawn meal to rule one out.
+    reached = if mark is :sunset { times.suhoor } else { times.midnight }
+    later.date > day.date and now >= reached
+  })
+}
+
+// When a greeting for the next sunset or predawn meal is due.
+pub fn Month.next(self, mark: Mark, sent: Moment) -> Due {
+  day = @days.first_where(day => not @has_passed(day, mark, sent))
+    else return :waiting(:next_ramadan)
+  day.due(mark)
+}
+
+// When a greeting for one day of Ramadan is due. That may be before it was sent. But one that's
+// sent after the month is over is meant for the next, which the household hasn't dated yet.
+pub fn Month.on_day(self, number: DayNumber, mark: Mark, sent: Moment) -> Due {
+  if sent >= @days[@days.size - 1].over_everywhere() { return :waiting(:next_ramadan) }
+  day = @days.get(number - 1) else return :waiting(:next_ramadan)
+  day.due(mark)
+}
+
+fn Day.due(self, mark: Mark) -> Due {
+  times = @times else return :waiting(:day(@date))
+  :at(times.at(mark))
+}
