@@ -13,6 +13,7 @@ pub fn run(edit state: State, caller: Name, command: Command, family: [Name], no
       var household = state.household(caller)
       household.apply(setting)
       state.households.put(caller, household)
+      delivery.settle(edit state, caller, now)
       "OK\n"
     }
     :post(draft) => "OK {delivery.publish(edit state, caller, draft, family, now)}\n"

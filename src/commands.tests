@@ -29,11 +29,14 @@ test "a full timetable can still be corrected, and DROP makes room" {
 
 test "a household's quota of posts is its own, and comes back after a day" {
   var broker = Broker { family: ["london"] }
-  for _ in 0..5_000 { broker.ask("london", "POST hello") }
+  :command(post) = protocol.parse("POST now hello") else panic("it's a command")
+  for _ in 0..5_000 {
+    _ = run(edit broker.state, "london", post, broker.family, broker.now)
+  }
 
-  expect broker.ask("london", "POST hello") fails :quota
-  broker.ask("jakarta", "POST mine")
+  expect broker.ask("london", "POST now hello") fails :quota
+  broker.ask("jakarta", "POST now mine")
   broker.now += 24h
-  broker.ask("london", "POST again")
+  broker.ask("london", "POST now again")
   expect broker.inbox("london")[5_000..] == ["mine", "again"]
 }

@@ -1,12 +1,16 @@
-// Gives each reader a copy of a post.
+// Gives each reader a copy of a post, and releases it when it's due.
 import time
 import ./household { Name }
 import ./posts { Draft, Post, PostId }
 import ./rejection { Rejection }
-import ./state { Release, State }
+import ./schedule { Schedule }
+import ./state { Alarm, Held, Release, State }
 
 // This keeps one runaway client from quickly filling the broker.
 const max_posts_per_day = 5_000
+
+// A longer backlog is released in several changes, so that other writers don't wait for all of it.
+const max_batch_size = 1_000
 
 pub fn publish(edit state: State, sender: Name, draft: Draft, family: [Name], now: Moment) -> PostId
     fails Rejection {
@@ -15,11 +19,46 @@ pub fn publish(edit state: State, sender: Name, draft: Draft, family: [Name], no
 
   id = PostId(state.posts.size() + 1)
   state.posts.insert(id, Post { sender, sent: now, draft })
-  for reader in family { release(edit state, reader, id, now) }
+  for reader in family { add_copy(edit state, reader, id, now) }
 
   id
 }
 
-fn release(edit state: State, reader: Name, id: PostId, now: Moment) {
+fn add_copy(edit state: State, reader: Name, id: PostId, now: Moment) {
+  state.held.insert((reader, id), Held {})
+  due = offer(edit state, reader, state.schedule(reader), id, now) else return
+  ring_by(edit state, reader, due)
+}
+
+// Releases each of a reader's copies that's due, oldest first, and sets their alarm for the next.
+// It has to run when that alarm rings, and whenever the reader changes a setting.
+pub fn settle(edit state: State, reader: Name, now: Moment, batch_size: Int = max_batch_size) {
+  schedule = state.schedule(reader)
+  size_before = state.inbox_size(reader)
+  state.alarms.remove(reader)
+  for (_, id) in state.held.all().under(reader).keys() {
+    if state.inbox_size(reader) - size_before >= batch_size {
+      return ring_by(edit state, reader, now + 1ms)  // An alarm that has rung needs a new time.
+    }
+
+    if offer(edit state, reader, schedule, id, now) is some(due) {
+      ring_by(edit state, reader, due)
+    }
+  }
+}
+
+// Releases a held copy if it's due. Otherwise returns when to offer it again, if time is all that
+// it's waiting for.
+fn offer(edit state: State, reader: Name, schedule: Schedule, id: PostId, now: Moment) -> Moment? {
+  :at(due) = schedule.due(state.post(id), now) else return none
+  if due > now { return due }
+
+  state.held.remove((reader, id))
   state.released.insert((reader, id), Release { number: state.inbox_size(reader) + 1, at: now })
+  none
+}
+
+fn ring_by(edit state: State, reader: Name, at: Moment) {
+  if state.alarms.get(reader) is some(alarm) and alarm.at <= at { return }
+  state.alarms.put(reader, Alarm { at })
 }

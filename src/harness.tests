@@ -2,6 +2,7 @@
 import time
 import server/saved_state
 import ./commands
+import ./delivery
 import ./household { Name }
 import ./protocol
 import ./queries
@@ -14,6 +15,23 @@ pub data Broker {
   state: State = State {},
   now: Moment = utc("02-08 09:00"),
   family: List<Name> = ["jakarta", "london"],
+}
+
+// Jakarta begins a day after London. In UTC its day 1 is 02-08 21:00, 21:40 and 02-09 11:15.
+pub const timetables: List<(Name, Text)> = [
+  ("london", "START 2027-02-08 30"),
+  ("london", "DAY 2027-02-08 05:00 05:40 17:03 +00:00"),
+  ("london", "DAY 2027-02-09 04:58 05:38 17:05 +00:00"),
+  ("jakarta", "START 2027-02-09 30"),
+  ("jakarta", "DAY 2027-02-09 04:00 04:40 18:15 +07:00"),
+  ("jakarta", "DAY 2027-02-10 04:01 04:41 18:14 +07:00"),
+]
+
+pub fn with_timetables() -> Broker {
+  var broker = Broker {}
+  for (name, line) in timetables { broker.ask(name, line) }
+
+  broker
 }
 
 // Returns the lines of the reply. As in the store, a rejected command changes nothing.
@@ -29,6 +47,19 @@ pub fn Broker.ask(edit self, caller: Name, line: Str) -> ignorable List<Text> {
   }
 
   reply.lines().map(each_line => copy each_line)
+}
+
+// Lets time pass, and rings each alarm at its time.
+pub fn Broker.run_until(edit self, end: Moment) {
+  while @state.alarms.all().to_list().min_by(((_, alarm)) => alarm.at) is some((reader, alarm)) {
+    if alarm.at > end { break }
+    @now = max(@now, alarm.at)
+    var draft = copy @state
+    delivery.settle(edit draft, reader, @now)
+    @commit(draft)
+  }
+
+  @now = end
 }
 
 fn Broker.commit(edit self, take draft: State) {

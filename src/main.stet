@@ -7,8 +7,10 @@ import net
 import system
 import tasks
 import server/config
+import server/jobs
 import server/listener
 import server/saved_state
+import ./delivery
 import ./household { Name }
 import ./state { database }
 import ./talk
@@ -30,6 +32,14 @@ fn read_family() -> talk.Family {
   talk.Family { tokens, names }
 }
 
+fn ring_alarms() {
+  jobs.when_due(
+    database,
+    state => state.alarms.times(it => it.rings),
+    (state, tx, reader) => delivery.settle(edit state, reader, tx.now),
+  )
+}
+
 fn serve(address: net.Address, family: talk.Family) {
   has_listened = listener.serve(
     address.host,
@@ -38,6 +48,7 @@ fn serve(address: net.Address, family: talk.Family) {
     port => Console.line("listening on {address.line_with_port(port)}"),
     connection => talk.handle_connection(edit connection, family),
     talk.send_goodbye,
+    background: ring_alarms,
   )
   if not has_listened { tasks.quit(1) }
 }

@@ -1,5 +1,6 @@
 // A post, as its sender wrote it.
 import ./household { Name }
+import ./month { DayNumber, Mark }
 
 // Posts are numbered from 1, in the order that they were sent.
 pub type PostId = distinct Int
@@ -12,6 +13,9 @@ fn is_one_line(text: Str) -> Bool {
   text.char_list().all(c => Int(c) is not 0..=0x1f | 0x7f..=0x9f | 0x2028 | 0x2029)
 }
 
-pub data Draft { body: Body }
+// When each reader should get a post.
+pub type When = now | next(Mark) | on_day(DayNumber, Mark)
+
+pub data Draft { when: When, body: Body }
 
 pub data Post { sender: Name, sent: Moment, draft: Draft }

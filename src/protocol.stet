@@ -1,7 +1,8 @@
 // Parses a client's lines.
 import time
 import ./household { MonthLength, Ramadan, Setting }
-import ./posts { Body, Draft }
+import ./month { DayNumber, Mark }
+import ./posts { Body, Draft, When }
 import ./rejection { Rejection }
 import ./timetable { ClockTime, Row }
 
@@ -33,9 +34,10 @@ pub fn parse(line: [u8]) -> Request fails Rejection {
     ["DAY", date, suhoor, dawn, sunset, offset] =>
       :command(:set(:day(parse_date(date), parse_row(suhoor, dawn, sunset, offset))))
     ["DROP", date] => :command(:set(:drop(parse_date(date))))
-    ["POST", ..] => :command(:post(Draft { body: parse_body(text, 1) }))
+    ["POST", when, ..] =>
+      :command(:post(Draft { when: parse_when(when), body: parse_body(text, 2) }))
     ["TIMETABLE"] => :query(:timetable)
-    ["START" | "DAY" | "DROP" | "TIMETABLE", ..] => fail Rejection.usage
+    ["START" | "DAY" | "DROP" | "POST" | "TIMETABLE", ..] => fail Rejection.usage
     else => fail Rejection.unknown
   }
 }
@@ -67,6 +69,16 @@ fn parse_row(suhoor_word: Str, dawn_word: Str, sunset_word: Str, offset_word: St
 }
 
 // ## Posts
+
+fn parse_when(word: Str) -> When {
+  if word == "now" { return :now }
+
+  (name, day) = word.cut(':')
+  mark = Mark.from_name(name) else fail Rejection.when
+  digits = day else return :next(mark)
+  number = digits.parse_digits(10) else fail Rejection.when
+  :on_day(DayNumber.of(number) else fail Rejection.when, mark)
+}
 
 // Returns the rest of a line after its first few words, with the spaces inside it kept.
 fn parse_body(line: Str, words_before: Size) -> Body {

@@ -4,6 +4,7 @@ import server/saved_state
 import server/store
 import ./household { Household, Name }
 import ./posts { Post, PostId }
+import ./schedule { Schedule }
 
 // A copy is one reader's share of a post.
 pub type CopyKey = (Name, PostId)
@@ -18,6 +19,17 @@ pub ReleaseIndexes is store.Indexes<CopyKey, Release> {
   }
 }
 
+// A held copy stores no time, so there's none to go stale when a timetable changes.
+pub data Held {}
+
+// When to look at a reader's held copies again. None of them is due any earlier.
+pub data Alarm { at: Moment }
+pub data AlarmIndexes { rings: store.Due }
+
+pub AlarmIndexes is store.Indexes<Name, Alarm> {
+  fn add_keys(edit self, _reader: Name, alarm: Alarm) { @rings.add(alarm.at) }
+}
+
 pub data PostIndexes { sent_on: store.Index<(Name, time.Date)> }
 
 pub PostIndexes is store.Indexes<PostId, Post> {
@@ -30,7 +42,9 @@ pub type State {
   // A household has no row until it first changes something.
   pub households: store.Table<Name, Household> = store.Table(),
   pub posts: store.Table<PostId, Post, store.InMemory, PostIndexes> = store.Table(),
+  pub held: store.Table<CopyKey, Held> = store.Table(),
   pub released: store.Table<CopyKey, Release, store.InMemory, ReleaseIndexes> = store.Table(),
+  pub alarms: store.Table<Name, Alarm, store.InMemory, AlarmIndexes> = store.Table(),
 }
 
 pub State is store.Tables
@@ -44,12 +58,29 @@ pub State is saved_state.Stored {
 
     releases_are_final = after.released.all_old_rows(before.released, _ => false)
     tx.guard_rule("a copy is never released again or taken back", releases_are_final)
+
+    none_is_lost = after.held.all_changes(before.held, (key, _, _) => {
+      after.held.has(key) != after.released.has(key)
+    })
+
+    tx.guard_rule("a copy is held until it's released, and no longer", none_is_lost)
+
+    all_are_due =
+      after.released.all_changes(before.released, (key, _, _) => after.is_due(key, tx.now))
+    tx.guard_rule("a copy is only released when its reader's timetable allows", all_are_due)
   }
 }
 
 pub fn State.household(self, name: Name) -> Household { @households.get(name) else Household {} }
 
 pub fn State.post(self, id: PostId) -> Post { @posts.get(id) else panic("posts are never removed") }
+
+pub fn State.schedule(self, reader: Name) -> Schedule { Schedule(@household(reader)) }
+
+fn State.is_due(self, key: CopyKey, now: Moment) -> Bool {
+  (reader, id) = key
+  @schedule(reader).due(@post(id), now) == :at(now)
+}
 
 pub fn State.inbox_size(self, reader: Name) -> Int { @released.count_under(reader) }
 

@@ -1,9 +1,18 @@
 // The lines that the broker sends about posts.
 import time
-import ./posts { Post, PostId }
+import ./posts { Post, PostId, When }
 
 pub fn message(number: Int, id: PostId, post: Post) -> Text {
-  "MSG {number} {id} {post.sender} {utc(post.sent)} {post.draft.body}\n"
+  draft = post.draft
+  "MSG {number} {id} {post.sender} {utc(post.sent)} {when_word(draft.when)} {draft.body}\n"
+}
+
+fn when_word(when: When) -> Text {
+  match when {
+    :now => "now"
+    :next(mark) => mark.name
+    :on_day(number, mark) => "{mark.name}:{number}"
+  }
 }
 
 fn utc(moment: Moment) -> Text { time.Timestamp.of(moment).format_fixed(0) }
