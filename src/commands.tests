@@ -11,7 +11,7 @@ test "moving the start date renumbers the days, and leaves each date's times alo
   broker.ask("london", "START 2027-02-09 29")
   listing = broker.ask("london", "TIMETABLE")
   expect listing[0] == "DAY 1 2027-02-09 05:00 05:38 17:05 +00:00"
-  expect listing[28..] == ["DAY 29 2027-03-09 missing", "OK"]
+  expect listing[28..] == ["DAY 29 2027-03-09 missing", "OK hold off"]
 }
 
 test "a full timetable can still be corrected, and DROP makes room" {
@@ -29,14 +29,14 @@ test "a full timetable can still be corrected, and DROP makes room" {
 
 test "a household's quota of posts is its own, and comes back after a day" {
   var broker = Broker { family: ["london"] }
-  :command(post) = protocol.parse("POST now hello") else panic("it's a command")
+  :command(post) = protocol.parse("POST now chat hello") else panic("it's a command")
   for _ in 0..5_000 {
     _ = run(edit broker.state, "london", post, broker.family, broker.now)
   }
 
-  expect broker.ask("london", "POST now hello") fails :quota
-  broker.ask("jakarta", "POST now mine")
+  expect broker.ask("london", "POST now chat hello") fails :quota
+  broker.ask("jakarta", "POST now chat mine")
   broker.now += 24h
-  broker.ask("london", "POST now again")
+  broker.ask("london", "POST now chat again")
   expect broker.inbox("london")[5_000..] == ["mine", "again"]
 }

@@ -25,7 +25,7 @@ pub fn publish(edit state: State, sender: Name, draft: Draft, family: [Name], no
 }
 
 fn add_copy(edit state: State, reader: Name, id: PostId, now: Moment) {
-  state.held.insert((reader, id), Held {})
+  state.held.insert((reader, id), Held { since: now })
   due = offer(edit state, reader, state.schedule(reader), id, now) else return
   ring_by(edit state, reader, due)
 }
@@ -50,7 +50,13 @@ pub fn settle(edit state: State, reader: Name, now: Moment, batch_size: Int = ma
 // Releases a held copy if it's due. Otherwise returns when to offer it again, if time is all that
 // it's waiting for.
 fn offer(edit state: State, reader: Name, schedule: Schedule, id: PostId, now: Moment) -> Moment? {
-  :at(due) = schedule.due(state.post(id), now) else return none
+  if state.unmet_need((reader, id), schedule) is not none { return none }
+
+  :at(due) = schedule.due(state.post(id), now) else {
+    state.held.put((reader, id), Held { since: now })
+    return none
+  }
+
   if due > now { return due }
 
   state.held.remove((reader, id))

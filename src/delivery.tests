@@ -11,7 +11,7 @@ fn Broker.expect_at(edit self, at: Str, reader: Name, texts: List<Text>) {
 
 test "a greeting reaches each reader at their own moment" {
   var broker = with_timetables()
-  for line in ["POST sunset:2 second", "POST sunset iftar", "POST suhoor wake"] {
+  for line in ["POST sunset:2 chat second", "POST sunset chat iftar", "POST suhoor chat wake"] {
     broker.ask("london", line)
   }
 
@@ -25,7 +25,7 @@ test "a greeting reaches each reader at their own moment" {
 
 test "a greeting waits for a start date and for its day, and then goes late" {
   var broker = Broker {}
-  broker.ask("jakarta", "POST sunset iftar")
+  broker.ask("jakarta", "POST sunset chat iftar")
   broker.ask("london", "START 2027-02-08 30")
   broker.ask("london", "DAY 2027-02-09 04:58 05:38 17:05 +00:00")
   broker.run_until(utc("02-20 00:00"))
@@ -42,14 +42,14 @@ test "a held greeting follows a corrected row, and a moved start date" {
     ("START 2027-02-09 30", "02-09 17:05"),
   )
   var broker = with_timetables()
-  broker.ask("jakarta", "POST sunset:1 first")
+  broker.ask("jakarta", "POST sunset:1 chat first")
   broker.ask("london", correction)
   broker.expect_at(due, "london", ["first"])
 }
 
 test "a released greeting isn't released again when its sunset is moved later" {
   var broker = with_timetables()
-  broker.ask("jakarta", "POST sunset:1 first")
+  broker.ask("jakarta", "POST sunset:1 chat first")
   broker.expect_at("02-08 17:03", "london", ["first"])
   broker.ask("london", "START 2027-02-09 30")
   broker.expect_at("02-09 17:05", "london", [])
@@ -57,11 +57,84 @@ test "a released greeting isn't released again when its sunset is moved later" {
 
 test "a backlog is released in batches, in order" {
   var broker = with_timetables()
-  for text in ["a", "b", "c"] { broker.ask("jakarta", "POST sunset {text}") }
+  for text in ["a", "b", "c"] { broker.ask("jakarta", "POST sunset chat {text}") }
 
   broker.now = utc("02-08 17:03")
   settle(edit broker.state, "london", broker.now, batch_size: 2)
   expect broker.inbox("london") == ["a", "b"]
   broker.run_until(broker.now + 1ms)
   expect broker.inbox("london") == ["a", "b", "c"]
+}
+
+// ## Food
+
+fn with_london_holding(now: Str) -> Broker {
+  var broker = with_timetables()
+  broker.now = utc(now)
+  broker.ask("london", "HOLD on")
+  broker
+}
+
+test "only food is held, and only for a reader who asked" {
+  var broker = with_london_holding("02-09 09:00")  // Both are fasting.
+  broker.ask("jakarta", "POST now food kolak")
+  broker.ask("jakarta", "POST now chat salam")
+  expect broker.inbox("jakarta") == ["kolak", "salam"]
+  expect broker.inbox("london") == ["salam"]
+  broker.expect_at("02-09 17:05", "london", ["kolak"])
+}
+
+test "a fast includes its dawn and not its sunset, and there's none outside Ramadan" {
+  (now, is_held) = each(
+    ("02-07 12:00", false),
+    ("02-08 05:39", false),
+    ("02-08 05:40", true),
+    ("02-08 17:02", true),
+    ("02-08 17:03", false),
+    ("02-09 23:59", false),
+    ("02-10 00:00", true),  // This date is missing.
+    ("06-01 12:00", false),
+  )
+  var broker = with_london_holding(now)
+  broker.ask("jakarta", "POST now food kolak")
+  expect broker.inbox("london").is_empty() == is_held
+}
+
+test "food that's sent on a missing day waits for that day, or for the hold to end" {
+  var broker = with_london_holding("02-10 12:00")
+  broker.ask("jakarta", "POST now food kolak")
+  broker.run_until(utc("06-01 12:00"))
+  broker.ask("london", "DAY 2027-02-11 04:54 05:34 17:09 +00:00")
+  expect broker.inbox("london") == []
+
+  broker.ask("london", each("DAY 2027-02-10 04:56 05:36 17:07 +00:00", "HOLD off"))
+  expect broker.inbox("london") == ["kolak"]
+}
+
+test "food whose sunset the broker slept through isn't released in the next day's fast" {
+  var broker = with_london_holding("02-08 12:00")
+  broker.ask("jakarta", "POST {each("now", "sunset", "suhoor")} food kolak")
+  broker.now = utc("02-09 12:00")
+  broker.expect_at("02-09 17:05", "london", ["kolak"])
+}
+
+test "food waits for a sunset after midnight, and for both of two fasts that overlap" {
+  (row, due) =
+    each(("00:30 01:10 00:04+1 +00:00", "02-09 00:04"), ("00:00 00:10 18:00 -12:00", "02-09 17:05"))
+  var broker = with_london_holding("02-08 13:00")
+  broker.ask("london", "DAY 2027-02-08 {row}")
+  broker.ask("jakarta", "POST now food kolak")
+  broker.expect_at(due, "london", ["kolak"])
+}
+
+test "late food that runs into a missing day waits for that day" {
+  var broker = with_london_holding("02-09 12:00")
+  broker.ask("jakarta", "POST now food kolak")
+  broker.now = utc("02-10 12:00")
+  broker.run_until(utc("06-01 12:00"))
+  broker.ask("london", "HOLD on")
+  expect broker.inbox("london") == []
+
+  broker.ask("london", "DAY 2027-02-10 04:56 05:36 17:07 +00:00")
+  expect broker.inbox("london") == ["kolak"]
 }

@@ -26,7 +26,11 @@ pub fn Ramadan.dates(self) -> List<time.Date> {
 
 // Rows are kept by date and not by day of Ramadan. When the moon is sighted a day later than
 // expected, the start date moves, but each date's sunset stays where it was.
-pub data Household { ramadan: Ramadan? = none, rows: Map<time.Date, Row> = Map() }
+pub data Household {
+  ramadan: Ramadan? = none,
+  rows: Map<time.Date, Row> = Map(),
+  holds_food: Bool = false,
+}
 
 // Returns none until the household has given its start date.
 pub fn Household.month(self) -> Month? {
@@ -38,7 +42,7 @@ fn Household.day(self, date: time.Date) -> Day {
   Day { date, times: @rows.get(date).map(row => Times(date, row)) }
 }
 
-pub type Setting = start(Ramadan) | day(time.Date, Row) | drop(time.Date)
+pub type Setting = start(Ramadan) | day(time.Date, Row) | drop(time.Date) | hold_food(Bool)
 
 pub fn Household.apply(edit self, setting: Setting) fails Rejection {
   match setting {
@@ -48,5 +52,6 @@ pub fn Household.apply(edit self, setting: Setting) fails Rejection {
       @rows[date] = row
     }
     :drop(date) => _ = @rows.swap_remove(date)
+    :hold_food(is_on) => @holds_food = is_on
   }
 }

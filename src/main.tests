@@ -78,7 +78,7 @@ test "a timetable survives a power failure, and is only its own household's" {
     start([])
     for name in ["london", "jakarta"] { _ = send(name, hello(name)) }
     expect send("london", "TIMETABLE").starts_with("DAY 1 2027-02-08 05:00 05:40 17:03 +00:00\n")
-    expect send("jakarta", "TIMETABLE") == "OK"
+    expect send("jakarta", "TIMETABLE") == "OK hold off"
   })
 }
 
@@ -88,8 +88,8 @@ test "an ordinary post goes at once to every connection, and only once" {
     _ = send("tablet", hello("jakarta"))
     set_clock("02-08 09:00")
 
-    message = "MSG 1 1 london 2027-02-08T09:00:00Z now Ramadan Mubarak"
-    expect send("london", "POST now Ramadan Mubarak").ends_with("OK 1\n{message}")
+    message = "MSG 1 1 london 2027-02-08T09:00:00Z now chat Ramadan Mubarak"
+    expect send("london", "POST now chat Ramadan Mubarak").ends_with("OK 1\n{message}")
     for name in ["jakarta", "tablet"] {
       expect receive(name) == message
       expect receive(name) == ""
@@ -100,10 +100,10 @@ test "an ordinary post goes at once to every connection, and only once" {
 test "a reader who reconnects goes on from the last message that they saw" {
   with_broker(() => {
     for name in ["london", "jakarta"] { _ = send(name, hello(name)) }
-    _ = send("london", "POST now one")
+    _ = send("london", "POST now chat one")
     expect last_words(receive("jakarta")) == ["one"]
     close("jakarta")
-    _ = send("london", "POST now two")
+    _ = send("london", "POST now chat two")
 
     expect last_words(send("jakarta", hello("jakarta", "1"))) == ["two"]
     expect send("tablet", hello("jakarta", "new")) == "OK jakarta 2"
@@ -115,11 +115,11 @@ test "a post that can't be saved is sent to nobody" {
   with_broker(() => {
     for name in ["london", "jakarta"] { _ = send(name, hello(name)) }
     set_disk_fault(:full)
-    expect send("london", "POST now lost").starts_with("ERR unsaved")
+    expect send("london", "POST now chat lost").starts_with("ERR unsaved")
     expect receive("jakarta") == ""
 
     set_disk_fault(:ok)
-    _ = send("london", "POST now kept")
+    _ = send("london", "POST now chat kept")
     expect last_words(receive("jakarta")) == ["kept"]
   })
 }
@@ -127,7 +127,7 @@ test "a post that can't be saved is sent to nobody" {
 test "clients that sign in and post at the same time each get every post once, in one order" {
   with_broker(() => {
     seen = simulate(only: [], () => tasks.map_index(3, i => {
-      first = send("client-{i}", "{hello("london")}\nPOST now {i}")
+      first = send("client-{i}", "{hello("london")}\nPOST now chat {i}")
       last_words("{first}\n{receive("client-{i}")}")
     }))
 
@@ -145,7 +145,7 @@ test "a silent reader is sent a greeting at their own sunset" {
   with_broker(() => {
     connect_with_timetables()
     set_clock("02-08 17:00")
-    _ = send("jakarta", "POST sunset iftar")
+    _ = send("jakarta", "POST sunset chat iftar")
 
     expect last_words(write_bytes("london", "", 5m).bytes().utf8_lossy()) == ["iftar"]
     expect 0 <= checkpoint().at - utc("02-08 17:03").ms() < 1000

@@ -35,6 +35,9 @@ pub fn Times.at(self, mark: Mark) -> Moment {
 // `times` is none if the timetable lacks this date.
 pub data Day { date: time.Date, times: Times? }
 
+// Until now, this date hasn't begun in any time zone.
+fn Day.begun_somewhere(self) -> Moment { @date.start_of_day() - 1m * timetable.eastmost_offset }
+
 // By now, this date's sun has set in every time zone, whatever row is supplied for it.
 pub fn Day.over_everywhere(self) -> Moment { @date.start_of_day() + 48h }
 
@@ -55,6 +58,15 @@ pub fn Month.has_passed(self, day: Day, mark: Mark, now: Moment) -> Bool {
   })
 }
 
+// Whether a missing day may have begun. It hasn't while a supplied date before it is still running.
+fn Month.may_have_begun(self, day: Day, now: Moment) -> Bool {
+  now >= day.begun_somewhere() and not @days.any(earlier => {
+    earlier.times is some(times) and earlier.date < day.date and now < times.midnight + 24h
+  })
+}
+
+// ## Greetings
+
 // When a greeting for the next sunset or predawn meal is due.
 pub fn Month.next(self, mark: Mark, sent: Moment) -> Due {
   day = @days.first_where(day => not @has_passed(day, mark, sent))
@@ -73,4 +85,36 @@ pub fn Month.on_day(self, number: DayNumber, mark: Mark, sent: Moment) -> Due {
 fn Day.due(self, mark: Mark) -> Due {
   times = @times else return :waiting(:day(@date))
   :at(times.at(mark))
+}
+
+// ## Fasts
+
+// Returns the first time, from `from` on, at which the household isn't fasting. If only a missing
+// day could tell, it waits for that.
+pub fn Month.after_fast(self, from: Moment) -> Due {
+  end = @end_of_fast(from)
+  for day in @days {
+    if day.times is none and @may_have_begun(day, end) and not @has_passed(day, :sunset, end) {
+      return :waiting(:day(day.date))
+    }
+  }
+
+  :at(end)
+}
+
+// Returns the first moment from `from` on that's in none of the supplied fasts. Two of them can
+// overlap, as while a household corrects its offset a row at a time.
+fn Month.end_of_fast(self, from: Moment) -> Moment {
+  var end = from
+  while @sunset_of_fast_at(end) is some(sunset) { end = sunset }
+
+  end
+}
+
+fn Month.sunset_of_fast_at(self, now: Moment) -> Moment? {
+  for day in @days {
+    if day.times is some(times) and times.dawn <= now < times.sunset { return times.sunset }
+  }
+
+  none
 }

@@ -16,6 +16,9 @@ fn is_one_line(text: Str) -> Bool {
 // When each reader should get a post.
 pub type When = now | next(Mark) | on_day(DayNumber, Mark)
 
-pub data Draft { when: When, body: Body }
+// The sender says whether a post is about food. The broker doesn't read it.
+pub type Topic = chat | food
+
+pub data Draft { when: When, topic: Topic, body: Body }
 
 pub data Post { sender: Name, sent: Moment, draft: Draft }

@@ -2,7 +2,7 @@
 import time
 import ./household { MonthLength, Ramadan, Setting }
 import ./month { DayNumber, Mark }
-import ./posts { Body, Draft, When }
+import ./posts { Body, Draft, Topic, When }
 import ./rejection { Rejection }
 import ./timetable { ClockTime, Row }
 
@@ -34,10 +34,11 @@ pub fn parse(line: [u8]) -> Request fails Rejection {
     ["DAY", date, suhoor, dawn, sunset, offset] =>
       :command(:set(:day(parse_date(date), parse_row(suhoor, dawn, sunset, offset))))
     ["DROP", date] => :command(:set(:drop(parse_date(date))))
-    ["POST", when, ..] =>
-      :command(:post(Draft { when: parse_when(when), body: parse_body(text, 2) }))
+    ["HOLD", "on"] => :command(:set(:hold_food(true)))
+    ["HOLD", "off"] => :command(:set(:hold_food(false)))
+    ["POST", when, topic, ..] => :command(:post(parse_draft(when, topic, after_words(text, 3))))
     ["TIMETABLE"] => :query(:timetable)
-    ["START" | "DAY" | "DROP" | "POST" | "TIMETABLE", ..] => fail Rejection.usage
+    ["START" | "DAY" | "DROP" | "HOLD" | "POST" | "TIMETABLE", ..] => fail Rejection.usage
     else => fail Rejection.unknown
   }
 }
@@ -70,6 +71,14 @@ fn parse_row(suhoor_word: Str, dawn_word: Str, sunset_word: Str, offset_word: St
 
 // ## Posts
 
+fn parse_draft(when: Str, topic: Str, body: Str) -> Draft {
+  Draft {
+    when: parse_when(when),
+    topic: Topic.from_name(topic) else fail Rejection.topic,
+    body: Body.of(body) else fail Rejection.text,
+  }
+}
+
 fn parse_when(word: Str) -> When {
   if word == "now" { return :now }
 
@@ -81,11 +90,9 @@ fn parse_when(word: Str) -> When {
 }
 
 // Returns the rest of a line after its first few words, with the spaces inside it kept.
-fn parse_body(line: Str, words_before: Size) -> Body {
+fn after_words(line: Str, count: Size) -> Str {
   var rest = line.trim()
-  for word in line.words().list().first_items(words_before) {
-    rest = rest.trim_prefix(word).trim_start()
-  }
+  for word in line.words().list().first_items(count) { rest = rest.trim_prefix(word).trim_start() }
 
-  Body.of(rest) else fail Rejection.text
+  rest
 }

@@ -26,12 +26,16 @@ expect parse("DAY 2027-02-08 05:00 05:40 17:03 +14:01") fails :offset
 expect parse("DAY 2027-02-08 05:00 05:40 05:03 +00:00") fails :order
 expect parse("DAY 2027-02-08 05:40 05:40 17:03 +00:00") fails :order
 
-expect parse(" POST now  POST  it ") is :command(:post(draft)) and draft.body == "POST  it"
-expect parse("POST now رمضان كريم\u{200f}!") is :command(:post(_))
-expect parse("POST now") fails :text
-expect parse("POST now hi\rMSG 1 1 mother") fails :text
-expect parse("POST now hi\u{2028}MSG 1 1 mother") fails :text
+expect parse(" POST now chat  POST  it ") is :command(:post(draft)) and draft.body == "POST  it"
+expect parse("POST now chat رمضان كريم\u{200f}!") is :command(:post(_))
+expect parse("POST now chat") fails :text
+expect parse("POST now chat hi\rMSG 1 1 mother") fails :text
+expect parse("POST now chat hi\u{2028}MSG 1 1 mother") fails :text
 expect parse_hello("HELLO token -1") fails :seen
 
-expect parse("POST suhoor:30 hi") is :command(:post(draft)) and draft.when == :on_day(30, :suhoor)
-expect parse("POST {each("noon", "sunset:", "sunset:0", "sunset:31", "now:1")} hi") fails :when
+expect parse("POST suhoor:30 chat hi") is :command(:post(draft))
+  and draft.when == :on_day(30, :suhoor)
+
+expect parse("POST {each("noon", "sunset:", "sunset:0", "sunset:31", "now:1")} chat hi") fails :when
+expect parse("POST now samosas are ready") fails :topic
+expect parse("HOLD yes") fails :usage

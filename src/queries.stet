@@ -18,12 +18,13 @@ pub fn message(state: State, reader: Name, number: Int) -> Text {
 }
 
 fn list_timetable(household: Household) -> Text {
-  ramadan = household.ramadan else return "OK\n"
+  ending = "OK hold {if household.holds_food { "on" } else { "off" }}\n"
+  ramadan = household.ramadan else return ending
   var reply = ""
   for index, date in ramadan.dates() {
     row = household.rows.get(date).map(found => found.words()) else "missing"
     reply.add("DAY {index + 1} {date} {row}\n")
   }
 
-  reply + "OK\n"
+  reply + ending
 }

@@ -3,6 +3,7 @@ import time
 import server/saved_state
 import server/store
 import ./household { Household, Name }
+import ./month { Need }
 import ./posts { Post, PostId }
 import ./schedule { Schedule }
 
@@ -19,8 +20,10 @@ pub ReleaseIndexes is store.Indexes<CopyKey, Release> {
   }
 }
 
-// A held copy stores no time, so there's none to go stale when a timetable changes.
-pub data Held {}
+// A held copy doesn't store when it's due, which would go stale when a timetable changed. `since`
+// is when it was sent, or when it last ran into a missing day. It stays held for as long as the
+// timetable has no answer for that time, so the mere passing of a missing day releases nothing.
+pub data Held { since: Moment }
 
 // When to look at a reader's held copies again. None of them is due any earlier.
 pub data Alarm { at: Moment }
@@ -76,6 +79,12 @@ pub fn State.household(self, name: Name) -> Household { @households.get(name) el
 pub fn State.post(self, id: PostId) -> Post { @posts.get(id) else panic("posts are never removed") }
 
 pub fn State.schedule(self, reader: Name) -> Schedule { Schedule(@household(reader)) }
+
+// Returns what a held copy is already waiting for its reader to supply.
+pub fn State.unmet_need(self, key: CopyKey, schedule: Schedule) -> Need? {
+  held = @held.get(key) else panic("the copy is held")
+  if schedule.due(@post(key.1), held.since) is :waiting(need) { need } else { none }
+}
 
 fn State.is_due(self, key: CopyKey, now: Moment) -> Bool {
   (reader, id) = key

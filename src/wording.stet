@@ -4,7 +4,8 @@ import ./posts { Post, PostId, When }
 
 pub fn message(number: Int, id: PostId, post: Post) -> Text {
   draft = post.draft
-  "MSG {number} {id} {post.sender} {utc(post.sent)} {when_word(draft.when)} {draft.body}\n"
+  address = "{when_word(draft.when)} {draft.topic.name}"
+  "MSG {number} {id} {post.sender} {utc(post.sent)} {address} {draft.body}\n"
 }
 
 fn when_word(when: When) -> Text {
