@@ -17,11 +17,21 @@ pub fn publish(edit state: State, sender: Name, draft: Draft, family: [Name], no
   sent_today = state.posts.count_by(it => it.sent_on, (sender, time.date(now)))
   if sent_today >= max_posts_per_day { fail Rejection.quota }
 
+  readers = readers_of(state, sender, draft, family)
   id = PostId(state.posts.size() + 1)
   state.posts.insert(id, Post { sender, sent: now, draft })
-  for reader in family { add_copy(edit state, reader, id, now) }
+  for reader in readers { add_copy(edit state, reader, id, now) }
 
   id
+}
+
+// A household that joined after a post was sent never gets it, so it gets no replies to it either.
+fn readers_of(state: State, sender: Name, draft: Draft, family: [Name]) -> List<Name>
+    fails Rejection {
+  parent = draft.parent else return copy family
+  is_known = state.released.has((sender, parent)) or state.posts.get(parent)?.sender == sender
+  if not is_known { fail Rejection.parent }
+  family.filter(reader => state.has_copy((reader, parent)))
 }
 
 fn add_copy(edit state: State, reader: Name, id: PostId, now: Moment) {
@@ -31,7 +41,8 @@ fn add_copy(edit state: State, reader: Name, id: PostId, now: Moment) {
 }
 
 // Releases each of a reader's copies that's due, oldest first, and sets their alarm for the next.
-// It has to run when that alarm rings, and whenever the reader changes a setting.
+// It has to run when that alarm rings, and whenever the reader changes a setting. A reply is
+// newer than its parent, so one pass releases a whole thread.
 pub fn settle(edit state: State, reader: Name, now: Moment, batch_size: Int = max_batch_size) {
   schedule = state.schedule(reader)
   size_before = state.inbox_size(reader)
@@ -50,6 +61,7 @@ pub fn settle(edit state: State, reader: Name, now: Moment, batch_size: Int = ma
 // Releases a held copy if it's due. Otherwise returns when to offer it again, if time is all that
 // it's waiting for.
 fn offer(edit state: State, reader: Name, schedule: Schedule, id: PostId, now: Moment) -> Moment? {
+  if state.awaited_parent(reader, id) is not none { return none }
   if state.unmet_need((reader, id), schedule) is not none { return none }
 
   :at(due) = schedule.due(state.post(id), now) else {

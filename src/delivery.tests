@@ -138,3 +138,60 @@ test "late food that runs into a missing day waits for that day" {
   broker.ask("london", "DAY 2027-02-10 04:56 05:36 17:07 +00:00")
   expect broker.inbox("london") == ["kolak"]
 }
+
+// ## Replies
+
+test "a thread waits behind its held post, while other talk goes on" {
+  var broker = with_london_holding("02-08 12:00")
+  for line in [
+    "POST now food kolak",
+    "REPLY 1 now chat yum",
+    "REPLY 2 now chat yes",
+    "POST now chat salam",
+  ] {
+    broker.ask("jakarta", line)
+  }
+
+  expect broker.inbox("jakarta") == ["kolak", "yum", "yes", "salam"]
+  expect broker.inbox("london") == ["salam"]
+  broker.expect_at("02-08 17:03", "london", ["kolak", "yum", "yes"])
+}
+
+test "a reply waits for its own moment too, whichever is later" {
+  var broker = with_timetables()
+  for line in [
+    "POST suhoor chat wake",
+    "REPLY 1 sunset:2 chat later",
+    "REPLY 1 sunset:1 chat sooner",
+  ] {
+    broker.ask("jakarta", line)
+  }
+
+  broker.expect_at("02-09 04:58", "london", ["wake", "sooner"])
+  broker.expect_at("02-09 17:05", "london", ["later"])
+}
+
+test "a reply doesn't overtake a post whose alarm is late" {
+  var broker = with_london_holding("02-08 12:00")
+  broker.ask("jakarta", "POST now food kolak")
+  broker.now = utc("02-08 17:04")
+  broker.ask("jakarta", "REPLY 1 now chat yum")
+  broker.run_until(broker.now)
+  expect broker.inbox("london") == ["kolak", "yum"]
+}
+
+test "nobody answers a post that they can't have seen" {
+  var broker = with_timetables()
+  broker.ask("jakarta", "POST sunset chat iftar")
+  expect broker.ask("london", "REPLY {each(0, 1, 2)} now chat what") fails :parent
+}
+
+test "a household that joins later gets no replies to what it never had" {
+  var broker = Broker {}
+  broker.ask("jakarta", "POST now chat salam")
+  broker.family.push("lagos")
+  broker.ask("london", "REPLY 1 now chat wa-alaikum")
+  broker.ask("london", "POST now chat welcome")
+  expect broker.inbox("lagos") == ["welcome"]
+  expect broker.state.held.size() == 0
+}

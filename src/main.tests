@@ -88,7 +88,7 @@ test "an ordinary post goes at once to every connection, and only once" {
     _ = send("tablet", hello("jakarta"))
     set_clock("02-08 09:00")
 
-    message = "MSG 1 1 london 2027-02-08T09:00:00Z now chat Ramadan Mubarak"
+    message = "MSG 1 1 london 2027-02-08T09:00:00Z - now chat Ramadan Mubarak"
     expect send("london", "POST now chat Ramadan Mubarak").ends_with("OK 1\n{message}")
     for name in ["jakarta", "tablet"] {
       expect receive(name) == message

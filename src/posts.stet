@@ -19,6 +19,7 @@ pub type When = now | next(Mark) | on_day(DayNumber, Mark)
 // The sender says whether a post is about food. The broker doesn't read it.
 pub type Topic = chat | food
 
-pub data Draft { when: When, topic: Topic, body: Body }
+// `parent` is the post that a reply answers.
+pub data Draft { parent: PostId?, when: When, topic: Topic, body: Body }
 
 pub data Post { sender: Name, sent: Moment, draft: Draft }

@@ -2,7 +2,7 @@
 import time
 import ./household { MonthLength, Ramadan, Setting }
 import ./month { DayNumber, Mark }
-import ./posts { Body, Draft, Topic, When }
+import ./posts { Body, Draft, PostId, Topic, When }
 import ./rejection { Rejection }
 import ./timetable { ClockTime, Row }
 
@@ -36,9 +36,12 @@ pub fn parse(line: [u8]) -> Request fails Rejection {
     ["DROP", date] => :command(:set(:drop(parse_date(date))))
     ["HOLD", "on"] => :command(:set(:hold_food(true)))
     ["HOLD", "off"] => :command(:set(:hold_food(false)))
-    ["POST", when, topic, ..] => :command(:post(parse_draft(when, topic, after_words(text, 3))))
+    ["POST", when, topic, ..] =>
+      :command(:post(parse_draft(none, when, topic, after_words(text, 3))))
+    ["REPLY", id, when, topic, ..] =>
+      :command(:post(parse_draft(parse_id(id), when, topic, after_words(text, 4))))
     ["TIMETABLE"] => :query(:timetable)
-    ["START" | "DAY" | "DROP" | "HOLD" | "POST" | "TIMETABLE", ..] => fail Rejection.usage
+    ["START" | "DAY" | "DROP" | "HOLD" | "POST" | "REPLY" | "TIMETABLE", ..] => fail Rejection.usage
     else => fail Rejection.unknown
   }
 }
@@ -71,8 +74,11 @@ fn parse_row(suhoor_word: Str, dawn_word: Str, sunset_word: Str, offset_word: St
 
 // ## Posts
 
-fn parse_draft(when: Str, topic: Str, body: Str) -> Draft {
+fn parse_id(word: Str) -> PostId { PostId(parse_count(word) else fail Rejection.usage) }
+
+fn parse_draft(parent: PostId?, when: Str, topic: Str, body: Str) -> Draft {
   Draft {
+    parent,
     when: parse_when(when),
     topic: Topic.from_name(topic) else fail Rejection.topic,
     body: Body.of(body) else fail Rejection.text,

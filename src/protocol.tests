@@ -5,7 +5,7 @@ test "a row reads back as it was written" (row: Row) {
 test "no line panics the parser" (line: List<u8>, words: List<Text>) {
   _ = parse(line) catch _ {}
   _ = parse_hello(line) catch _ {}
-  for command in ["START", "DAY", "DROP", "POST"] {
+  for command in ["START", "DAY", "DROP", "POST", "REPLY"] {
     _ = parse("{command} {words.join(" ")}") catch _ {}
   }
 }

@@ -13,6 +13,7 @@ pub table Rejection | advice: Str {
   when              | "address a post to now, sunset or suhoor, or to a day's, as in sunset:27"
   topic             | "a post's topic is chat or food"
   text              | "a post needs some text, in UTF-8, with no control characters"
+  parent            | "you can only answer a post that you wrote or have been sent"
   quota             | "you have posted too much today"
   long              | "that line is too long"
   busy              | "try again later"

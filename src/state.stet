@@ -71,6 +71,10 @@ pub State is saved_state.Stored {
     all_are_due =
       after.released.all_changes(before.released, (key, _, _) => after.is_due(key, tx.now))
     tx.guard_rule("a copy is only released when its reader's timetable allows", all_are_due)
+
+    replies_follow =
+      after.released.all_changes(before.released, (key, _, _) => after.follows_its_parent(key))
+    tx.guard_rule("a reply comes after the post that it answers", replies_follow)
   }
 }
 
@@ -84,6 +88,21 @@ pub fn State.schedule(self, reader: Name) -> Schedule { Schedule(@household(read
 pub fn State.unmet_need(self, key: CopyKey, schedule: Schedule) -> Need? {
   held = @held.get(key) else panic("the copy is held")
   if schedule.due(@post(key.1), held.since) is :waiting(need) { need } else { none }
+}
+
+pub fn State.has_copy(self, key: CopyKey) -> Bool { @held.has(key) or @released.has(key) }
+
+// Returns the post that this one answers, if the reader has yet to get that.
+pub fn State.awaited_parent(self, reader: Name, id: PostId) -> PostId? {
+  parent = try @post(id).draft.parent
+  if @released.has((reader, parent)) { none } else { parent }
+}
+
+fn State.follows_its_parent(self, key: CopyKey) -> Bool {
+  (reader, id) = key
+  reply = @released.get(key) else return true
+  parent = @post(id).draft.parent else return true
+  @released.get((reader, parent)) is some(answered) and answered.number < reply.number
 }
 
 fn State.is_due(self, key: CopyKey, now: Moment) -> Bool {

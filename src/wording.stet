@@ -4,7 +4,8 @@ import ./posts { Post, PostId, When }
 
 pub fn message(number: Int, id: PostId, post: Post) -> Text {
   draft = post.draft
-  address = "{when_word(draft.when)} {draft.topic.name}"
+  parent = draft.parent.map(answered => "re:{answered}") else "-"
+  address = "{parent} {when_word(draft.when)} {draft.topic.name}"
   "MSG {number} {id} {post.sender} {utc(post.sent)} {address} {draft.body}\n"
 }
 
