@@ -2,6 +2,7 @@
 import ./delivery
 import ./household { Name }
 import ./protocol { Command }
+import ./queries
 import ./rejection { Rejection }
 import ./state { State }
 
@@ -16,6 +17,9 @@ pub fn run(edit state: State, caller: Name, command: Command, family: [Name], no
       delivery.settle(edit state, caller, now)
       "OK\n"
     }
-    :post(draft) => "OK {delivery.publish(edit state, caller, draft, family, now)}\n"
+    :post(draft) => {
+      id = delivery.publish(edit state, caller, draft, family, now)
+      queries.list_copies(state, id, family, now)
+    }
   }
 }

@@ -37,7 +37,7 @@ pub fn with_timetables() -> Broker {
 // Returns the lines of the reply. As in the store, a rejected command changes nothing.
 pub fn Broker.ask(edit self, caller: Name, line: Str) -> ignorable List<Text> {
   reply = match protocol.parse(line) {
-    :query(query) => queries.run(@state, caller, query)
+    :query(query) => queries.run(@state, caller, query, @family, @now)
     :command(command) => {
       var draft = copy @state
       text = commands.run(edit draft, caller, command, @family, @now)

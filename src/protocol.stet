@@ -8,7 +8,7 @@ import ./timetable { ClockTime, Row }
 
 pub type Request = command(Command) | query(Query)
 pub type Command = set(Setting) | post(Draft)
-pub type Query = | timetable
+pub type Query = timetable | needs | when(PostId)
 
 // A connection's first line. `seen` is how much of its inbox the client already has, or none if it
 // only wants what's released from now on.
@@ -41,7 +41,10 @@ pub fn parse(line: [u8]) -> Request fails Rejection {
     ["REPLY", id, when, topic, ..] =>
       :command(:post(parse_draft(parse_id(id), when, topic, after_words(text, 4))))
     ["TIMETABLE"] => :query(:timetable)
-    ["START" | "DAY" | "DROP" | "HOLD" | "POST" | "REPLY" | "TIMETABLE", ..] => fail Rejection.usage
+    ["NEEDS"] => :query(:needs)
+    ["WHEN", id] => :query(:when(parse_id(id)))
+    ["START" | "DAY" | "DROP" | "HOLD" | "POST" | "REPLY" | "TIMETABLE" | "NEEDS" | "WHEN", ..] =>
+      fail Rejection.usage
     else => fail Rejection.unknown
   }
 }

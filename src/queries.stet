@@ -1,13 +1,22 @@
 // The requests that only read.
+import ./forecast
 import ./household { Household, Name }
+import ./posts { PostId }
 import ./protocol { Query }
+import ./rejection { Rejection }
 import ./state { State }
 import ./wording
 
 // Returns the reply.
-pub fn run(state: State, caller: Name, query: Query) -> Text {
+pub fn run(state: State, caller: Name, query: Query, family: [Name], now: Moment) -> Text
+    fails Rejection {
   match query {
     :timetable => list_timetable(state.household(caller))
+    :needs => list_needs(state, caller)
+    :when(id) => {
+      if state.posts.get(id)?.sender != caller { fail Rejection.sender }
+      list_copies(state, id, family, now)
+    }
   }
 }
 
@@ -15,6 +24,23 @@ pub fn run(state: State, caller: Name, query: Query) -> Text {
 pub fn message(state: State, reader: Name, number: Int) -> Text {
   id = state.inbox_entry(reader, number)
   wording.message(number, id, state.post(id))
+}
+
+// Tells a sender when each copy of their post is due.
+pub fn list_copies(state: State, id: PostId, family: [Name], now: Moment) -> Text {
+  var reply = ""
+  for reader in family {
+    status = forecast.status(state, reader, id, now) else continue
+    reply.add("COPY {id} {reader} {wording.status_words(status)}\n")
+  }
+
+  reply + "OK {id}\n"
+}
+
+fn list_needs(state: State, reader: Name) -> Text {
+  lines =
+    forecast.needs(state, reader).map((need, count) => "NEED {wording.need_word(need)} {count}\n")
+  lines.join("") + "OK\n"
 }
 
 fn list_timetable(household: Household) -> Text {

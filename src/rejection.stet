@@ -14,6 +14,7 @@ pub table Rejection | advice: Str {
   topic             | "a post's topic is chat or food"
   text              | "a post needs some text, in UTF-8, with no control characters"
   parent            | "you can only answer a post that you wrote or have been sent"
+  sender            | "you haven't sent a post with that id"
   quota             | "you have posted too much today"
   long              | "that line is too long"
   busy              | "try again later"

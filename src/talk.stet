@@ -89,7 +89,7 @@ fn read_line_or_news(edit connection: listener.Connection, session: Session) -> 
 
 fn respond(caller: Name, line: [u8], family: [Name]) -> Text {
   match protocol.parse(line) {
-    :query(query) => queries.run(database.state(), caller, query)
+    :query(query) => queries.run(database.state(), caller, query, family, Clock.now())
     :command(command) => database.change(rules.no_caller(), (state, tx) => {
       commands.run(edit state, caller, command, family, tx.now)
     })

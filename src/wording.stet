@@ -1,5 +1,7 @@
 // The lines that the broker sends about posts.
 import time
+import ./forecast { Status }
+import ./month { Need }
 import ./posts { Post, PostId, When }
 
 pub fn message(number: Int, id: PostId, post: Post) -> Text {
@@ -14,6 +16,22 @@ fn when_word(when: When) -> Text {
     :now => "now"
     :next(mark) => mark.name
     :on_day(number, mark) => "{mark.name}:{number}"
+  }
+}
+
+pub fn status_words(status: Status) -> Text {
+  match status {
+    :released(at) => "released {utc(at)}"
+    :due(at) => "due {utc(at)}"
+    :waiting(need) => "waiting {need_word(need)}"
+  }
+}
+
+pub fn need_word(need: Need) -> Text {
+  match need {
+    :start => "start"
+    :day(date) => "day:{date}"
+    :next_ramadan => "next-ramadan"
   }
 }
 
