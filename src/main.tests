@@ -152,3 +152,51 @@ test "a silent reader is sent a greeting at their own sunset" {
     expect receive("jakarta") == ""
   })
 }
+
+// This runs many times, with a crash, a power loss or a disk fault at each write in turn.
+test "whatever fails at sunset, a reader gets the post and then its reply, once each" {
+  with_broker(() => {
+    connect_with_timetables()
+    set_clock("02-08 17:00")
+    _ = send("london", "HOLD on")
+    _ = send("jakarta", "POST now food kolak")
+    _ = send("jakarta", "REPLY 1 now chat yum")
+
+    simulate(() => {
+      set_clock("02-08 17:03")
+      wait(3s)
+    })
+
+    before = last_words(receive("london"))
+    power_loss()
+    start([])
+    wait(5s)
+    after = last_words(send("again", hello("london", "{before.size}")))
+    expect before + after == ["kolak", "yum"]
+  })
+}
+
+test "whatever fails, a post reaches everyone or nobody, and a confirmed one is kept" {
+  with_broker(() => {
+    _ = send("sender", hello("london"))
+    reply = simulate(() => send("sender", "POST now chat salam"))
+
+    inboxes = ["london", "jakarta"].map(name => last_words(send(name, hello(name))))
+    expect inboxes[0] == inboxes[1]
+    expect inboxes[0] == ["salam"] or (inboxes[0] == [] and not reply.contains("OK 1"))
+  })
+}
+
+test "a clock that's set back doesn't bring a sunset's greeting twice" {
+  with_broker(() => {
+    connect_with_timetables()
+    set_clock("02-08 17:00")
+    _ = send("jakarta", "POST sunset chat iftar")
+    set_clock("02-08 17:04")
+    expect last_words(receive("london")) == ["iftar"]
+
+    set_clock("02-08 17:02")
+    wait(2m)
+    expect receive("london") == ""
+  })
+}
