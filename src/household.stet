@@ -34,6 +34,17 @@ pub data Household {
 
 // Returns none until the household has given its start date.
 pub fn Household.month(self) -> Month? {
+  // Each day has the times of its own date's row, or none.
+  claim if result is some(found) {
+    every day in found.days {
+      if @rows.get(day.date) is some(row) {
+        day.times == Times(day.date, row)
+      } else {
+        day.times is none
+      }
+    }
+  }
+
   ramadan = try @ramadan
   Month { days: ramadan.dates().map(date => @day(date)) }
 }

@@ -16,6 +16,11 @@ pub type Due = at(Moment) | waiting(Need)
 pub data Times { midnight: Moment, suhoor: Moment, dawn: Moment, sunset: Moment }
 
 pub fn Times.new(date: time.Date, row: Row) -> Times {
+  // Each moment is when the household's clocks show the row's time on that date.
+  claim shows(result.suhoor, row.offset, date, row.suhoor)
+  claim shows(result.dawn, row.offset, date, row.dawn)
+  claim shows(result.sunset, row.offset, date, row.sunset)
+
   midnight = date.start_of_day() - 1m * row.offset
   Times {
     midnight,
@@ -23,6 +28,10 @@ pub fn Times.new(date: time.Date, row: Row) -> Times {
     dawn: midnight + 1m * row.dawn,
     sunset: midnight + 1m * row.sunset,
   }
+}
+
+spec fn shows(moment: Moment, offset: Int, date: time.Date, minutes: Int) -> Bool {
+  moment.micros() + offset * 60_000_000 == date.start_of_day().micros() + minutes * 60_000_000
 }
 
 pub fn Times.at(self, mark: Mark) -> Moment {
@@ -43,6 +52,17 @@ pub fn Day.over_everywhere(self) -> Moment { @date.start_of_day() + 48h }
 
 // The days of Ramadan, in order.
 pub data Month { days: List<Day> } where not days.is_empty()
+
+// Whether the timetable gives this as the sunset, or the predawn meal, of one of its days.
+pub spec fn Month.lists(self, mark: Mark, moment: Moment) -> Bool {
+  any day in @days { day.times is some(times) and times.at(mark) == moment }
+}
+
+pub spec fn Month.is_fasting(self, moment: Moment) -> Bool {
+  any day in @days {
+    day.times is some(times) and times.dawn <= moment < times.sunset
+  }
+}
 
 // For a missing day, this is only true if it's certain: the date is over everywhere, or the
 // household has reached a later day that it did supply.
@@ -69,6 +89,8 @@ fn Month.may_have_begun(self, day: Day, now: Moment) -> Bool {
 
 // When a greeting for the next sunset or predawn meal is due.
 pub fn Month.next(self, mark: Mark, sent: Moment) -> Due {
+  claim if result is :at(moment) { @lists(mark, moment) and moment >= sent }
+
   day = @days.first_where(day => not @has_passed(day, mark, sent))
     else return :waiting(:next_ramadan)
   day.due(mark)
@@ -77,6 +99,11 @@ pub fn Month.next(self, mark: Mark, sent: Moment) -> Due {
 // When a greeting for one day of Ramadan is due. That may be before it was sent. But one that's
 // sent after the month is over is meant for the next, which the household hasn't dated yet.
 pub fn Month.on_day(self, number: DayNumber, mark: Mark, sent: Moment) -> Due {
+  // No other day stands in for the one that was named.
+  claim if result is :at(moment) {
+    @days.get(number - 1)?.times is some(times) and times.at(mark) == moment
+  }
+
   if sent >= @days[@days.size - 1].over_everywhere() { return :waiting(:next_ramadan) }
   day = @days.get(number - 1) else return :waiting(:next_ramadan)
   day.due(mark)
@@ -92,6 +119,20 @@ fn Day.due(self, mark: Mark) -> Due {
 // Returns the first time, from `from` on, at which the household isn't fasting. If only a missing
 // day could tell, it waits for that.
 pub fn Month.after_fast(self, from: Moment) -> Due {
+  claim if result is :at(end) { end >= from and not @is_fasting(end) }
+  claim if result is :at(end) { end == from or @lists(:sunset, end) }
+
+  // It holds nothing for longer than the fast, and only waits for a day that really is missing.
+  claim if result is :at(end) {
+    every moment: Moment {
+      if from <= moment < end { @is_fasting(moment) }
+    }
+  }
+
+  claim if result is :waiting(need) {
+    any day in @days { day.times is none and need == :day(day.date) }
+  }
+
   end = @end_of_fast(from)
   for day in @days {
     if day.times is none and @may_have_begun(day, end) and not @has_passed(day, :sunset, end) {
@@ -106,7 +147,14 @@ pub fn Month.after_fast(self, from: Moment) -> Due {
 // overlap, as while a household corrects its offset a row at a time.
 fn Month.end_of_fast(self, from: Moment) -> Moment {
   var end = from
-  while @sunset_of_fast_at(end) is some(sunset) { end = sunset }
+  while @sunset_of_fast_at(end) is some(sunset) {
+    invariant end >= from and (end == from or @lists(:sunset, end))
+    invariant every moment: Moment {
+      if from <= moment < end { @is_fasting(moment) }
+    }
+
+    end = sunset
+  }
 
   end
 }

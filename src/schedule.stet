@@ -11,6 +11,36 @@ pub fn Schedule.new(reader: Household) -> Schedule {
 
 // Returns the first time, from `from` on, at which the reader may have this post.
 pub fn Schedule.due(self, post: Post, from: Moment) -> Due {
+  // A greeting is never due before its moment, and has no time unless the timetable gives that.
+  claim if result is :at(due) and post.draft.when is :on_day(number, mark) {
+    @month is some(month)
+      and month.days.get(number - 1)?.times is some(times)
+      and times.at(mark) <= due
+  }
+
+  claim if result is :at(due) and post.draft.when is :next(mark) {
+    @month is some(month) and any day in month.days {
+      day.times is some(times) and post.sent <= times.at(mark) <= due
+    }
+  }
+
+  // Held food is never due in a fast.
+  claim if result is :at(due) and @holds_food and post.draft.topic is :food {
+    @month is some(month) and not month.is_fasting(due)
+  }
+
+  // Whatever is put off is put off to a time in the reader's own timetable.
+  claim if result is :at(due) and due != from {
+    due > from
+      and @month is some(month)
+      and (month.lists(:sunset, due) or month.lists(:suhoor, due))
+  }
+
+  // Any other post goes at once.
+  claim if post.draft.when is :now and (post.draft.topic is :chat or not @holds_food) {
+    result == :at(from)
+  }
+
   earliest = match @addressed_moment(post, from) {
     :at(moment) => max(moment, from)
     :waiting(need) => return :waiting(need)
