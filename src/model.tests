@@ -164,7 +164,8 @@ fn World.check_arrival(self, home: Home, id: Int) {
   }
 }
 
-test "the rules hold, whatever the family does" (steps: List<Step>) {
+// A generated list is usually too short for two posts to be held at once.
+test "the rules hold, whatever the family does" (steps: [Step; 40]) {
   var world = World {}
   for home in Home.all {
     world.play(:start(home, false))
