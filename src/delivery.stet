@@ -20,7 +20,11 @@ pub fn publish(edit state: State, sender: Name, draft: Draft, family: [Name], no
   readers = readers_of(state, sender, draft, family)
   id = PostId(state.posts.size() + 1)
   state.posts.insert(id, Post { sender, sent: now, draft })
-  for reader in readers { add_copy(edit state, reader, id, now) }
+  for reader in readers {
+    invariant state.keeps_releases_of(old state)
+
+    add_copy(edit state, reader, id, now)
+  }
 
   id
 }
@@ -48,6 +52,8 @@ pub fn settle(edit state: State, reader: Name, now: Moment, batch_size: Int = ma
   size_before = state.inbox_size(reader)
   state.alarms.remove(reader)
   for (_, id) in state.held.all().under(reader).keys() {
+    invariant state.keeps_releases_of(old state)
+
     if state.inbox_size(reader) - size_before >= batch_size {
       return ring_by(edit state, reader, now + 1ms)  // An alarm that has rung needs a new time.
     }
@@ -61,6 +67,13 @@ pub fn settle(edit state: State, reader: Name, now: Moment, batch_size: Int = ma
 // Releases a held copy if it's due. Otherwise returns when to offer it again, if time is all that
 // it's waiting for.
 fn offer(edit state: State, reader: Name, schedule: Schedule, id: PostId, now: Moment) -> Moment? {
+  claim state.keeps_releases_of(old state)
+
+  // A reply is only released to a reader who already has the post that it answers.
+  claim if state.released.has((reader, id)) and not (old state).released.has((reader, id)) {
+    if state.post(id).draft.parent is some(parent) { (old state).released.has((reader, parent)) }
+  }
+
   if state.awaited_parent(reader, id) is not none { return none }
   if state.unmet_need((reader, id), schedule) is not none { return none }
 

@@ -57,10 +57,13 @@ pub const database = saved_state.Database<State>.new()
 pub State is saved_state.Stored {
   fn rules(before: State, after: State, edit tx: saved_state.Tx) {
     posts_are_fixed = after.posts.all_old_rows(before.posts, _ => false)
-    tx.guard_rule("a post is never changed or removed", posts_are_fixed)
+    kept_posts_are_fixed = tx.keeps_rule("a post is never changed or removed", posts_are_fixed)
+    proved require kept_posts_are_fixed
 
     releases_are_final = after.released.all_old_rows(before.released, _ => false)
-    tx.guard_rule("a copy is never released again or taken back", releases_are_final)
+    kept_releases_are_final =
+      tx.keeps_rule("a copy is never released again or taken back", releases_are_final)
+    proved require kept_releases_are_final
 
     none_is_lost = after.held.all_changes(before.held, (key, _, _) => {
       after.held.has(key) != after.released.has(key)
@@ -88,6 +91,12 @@ pub fn State.schedule(self, reader: Name) -> Schedule { Schedule(@household(read
 pub fn State.unmet_need(self, key: CopyKey, schedule: Schedule) -> Need? {
   held = @held.get(key) else panic("the copy is held")
   if schedule.due(@post(key.1), held.since) is :waiting(need) { need } else { none }
+}
+
+pub spec fn State.keeps_releases_of(self, earlier: State) -> Bool {
+  every key: CopyKey {
+    if earlier.released.row(key) is some(release) { @released.row(key) == release }
+  }
 }
 
 pub fn State.has_copy(self, key: CopyKey) -> Bool { @held.has(key) or @released.has(key) }
