@@ -24,6 +24,15 @@ pub fn Schedule.due(self, post: Post, from: Moment) -> Due {
     }
   }
 
+  // Unless it's held food, one for a day that the reader has supplied is due right at its moment.
+  claim if post.draft.when is :on_day(number, mark)
+      and @month is some(month)
+      and month.days.get(number - 1)?.times is some(times)
+      and post.sent < month.days[month.days.size - 1].over_everywhere()
+      and (post.draft.topic is :chat or not @holds_food) {
+    result == :at(max(times.at(mark), from))
+  }
+
   // Held food is never due in a fast.
   claim if result is :at(due) and @holds_food and post.draft.topic is :food {
     @month is some(month) and not month.is_fasting(due)
@@ -36,7 +45,13 @@ pub fn Schedule.due(self, post: Post, from: Moment) -> Due {
       and (month.lists(:sunset, due) or month.lists(:suhoor, due))
   }
 
-  // Any other post goes at once.
+  // An ordinary post is put off for no longer than the fast, and only if it's held food.
+  claim if post.draft.when is :now and result is :at(due) and @month is some(month) {
+    every moment: Moment {
+      if from <= moment < due { month.is_fasting(moment) }
+    }
+  }
+
   claim if post.draft.when is :now and (post.draft.topic is :chat or not @holds_food) {
     result == :at(from)
   }
