@@ -13,3 +13,20 @@
 5. I get each released post exactly once, even if the broker crashes or my connection drops.
 6. The time that a sender is told is when the copy is released, unless its reader changes something.
 7. Only the family can read or post, and only my household can change its timetable.
+
+## Other rules
+- A sender's own household is a reader too, by its own timetable.
+- A fast includes the moment of dawn and not that of sunset. Nobody fasts outside their Ramadan.
+- A greeting for the next sunset or suhoor that's sent before a reader's Ramadan comes on their day 1.
+- A household has one Ramadan at a time. `START` replaces it, and held posts follow the new one. Until next year's is given, food isn't held in it.
+- With the hold on and no start date, all food posts wait.
+- A missing day may be under way from the midnight that ends a supplied day before it, until the suhoor of a supplied day after it. With no such neighbors, that's from when its date begins at +14:00 until noon of the next date at -12:00.
+- A food post that meets a missing day waits until that day is supplied, the start date moves past it or the hold is turned off, even once the day is over.
+- A greeting about food has to wait for both its moment and the hold.
+- What fell due while the broker was down is released when it starts, but food still waits out any fast.
+- Posts that are released together come in the order that they were sent. Only a post's replies wait behind it.
+- A household can answer only a post that it wrote or has been sent, and can ask `WHEN` only of its own.
+- A household that's added later gets no earlier posts, and no replies to them.
+- A line that isn't a command, a line that's too long and a refused `HELLO` each close the connection. Blank lines are ignored after `HELLO`.
+- A post can't have control characters, but can have marks of direction.
+- A household can keep 1,000 timetable rows, and send 5,000 posts in each UTC day.
