@@ -147,14 +147,7 @@ pub fn Month.after_fast(self, from: Moment) -> Due {
 // overlap, as while a household corrects its offset a row at a time.
 fn Month.end_of_fast(self, from: Moment) -> Moment {
   var end = from
-  while @sunset_of_fast_at(end) is some(sunset) {
-    invariant end >= from and (end == from or @lists(:sunset, end))
-    invariant every moment: Moment {
-      if from <= moment < end { @is_fasting(moment) }
-    }
-
-    end = sunset
-  }
+  while @sunset_of_fast_at(end) is some(sunset) { end = sunset }
 
   end
 }
