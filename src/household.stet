@@ -18,6 +18,9 @@ pub type MonthLength = Int where 29 <= it <= 30
 pub data Ramadan { first: time.Date, length: MonthLength } where first.year < 9999
 
 pub fn Ramadan.dates(self) -> List<time.Date> {
+  claim result.size == @length
+  claim every index, date in result { time.epoch_day(date) == time.epoch_day(@first) + index }
+
   List.filled_by(
     @length,
     days => @first.plus_days(days) else panic("the calendar has a year to go"),
@@ -34,6 +37,15 @@ pub data Household {
 
 // Returns none until the household has given its start date.
 pub fn Household.month(self) -> Month? {
+  claim (result is none) == (@ramadan is none)
+
+  // It has as many days as the household said, one for each date from its start.
+  claim if result is some(found) and @ramadan is some(said) {
+    found.days.size == said.length and every index, day in found.days {
+      time.epoch_day(day.date) == time.epoch_day(said.first) + index
+    }
+  }
+
   // Each day has the times of its own date's row, or none.
   claim if result is some(found) {
     every day in found.days {
@@ -56,6 +68,23 @@ fn Household.day(self, date: time.Date) -> Day {
 pub type Setting = start(Ramadan) | day(time.Date, Row) | drop(time.Date) | hold_food(Bool)
 
 pub fn Household.apply(edit self, setting: Setting) fails Rejection {
+  // Only a new row for a full timetable is refused.
+  claim fails
+    == (setting is :day(date, _) and not (old @rows).has(date) and old @rows.size >= 1_000)
+
+  // A setting changes what it names, and nothing else.
+  claim @ramadan == if setting is :start(ramadan) { some(ramadan) } else { old @ramadan }
+  claim @holds_food == if setting is :hold_food(is_on) { is_on } else { old @holds_food }
+  claim if succeeds {
+    every date: time.Date {
+      @rows.get(date) == match setting {
+        :day(named, row) if named == date => some(row)
+        :drop(named) if named == date => none
+        else => (old @rows).get(date)
+      }
+    }
+  }
+
   match setting {
     :start(ramadan) => @ramadan = ramadan
     :day(date, row) => {

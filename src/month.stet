@@ -17,9 +17,13 @@ pub data Times { midnight: Moment, suhoor: Moment, dawn: Moment, sunset: Moment 
 
 pub fn Times.new(date: time.Date, row: Row) -> Times {
   // Each moment is when the household's clocks show the row's time on that date.
+  claim shows(result.midnight, row.offset, date, 0)
   claim shows(result.suhoor, row.offset, date, row.suhoor)
   claim shows(result.dawn, row.offset, date, row.dawn)
   claim shows(result.sunset, row.offset, date, row.sunset)
+
+  // A greeting for the predawn meal comes while there's still time to eat.
+  claim result.at(:suhoor) < result.dawn
 
   midnight = date.start_of_day() - 1m * row.offset
   Times {
@@ -35,6 +39,10 @@ spec fn shows(moment: Moment, offset: Int, date: time.Date, minutes: Int) -> Boo
 }
 
 pub fn Times.at(self, mark: Mark) -> Moment {
+  // The other claims call this too, so they wouldn't notice a slip in it.
+  claim if mark is :suhoor { result == @suhoor }
+  claim if mark is :sunset { result == @sunset }
+
   match mark {
     :suhoor => @suhoor
     :sunset => @sunset

@@ -85,7 +85,16 @@ pub fn State.household(self, name: Name) -> Household { @households.get(name) el
 
 pub fn State.post(self, id: PostId) -> Post { @posts.get(id) else panic("posts are never removed") }
 
-pub fn State.schedule(self, reader: Name) -> Schedule { Schedule(@household(reader)) }
+pub fn State.schedule(self, reader: Name) -> Schedule {
+  // A reader's schedule comes from what they've said themselves, or is empty.
+  claim if @households.row(reader) is some(own) {
+    result.month == own.month() and result.holds_food == own.holds_food
+  } else {
+    result.month is none and not result.holds_food
+  }
+
+  Schedule(@household(reader))
+}
 
 // Returns what a held copy is already waiting for its reader to supply.
 pub fn State.unmet_need(self, key: CopyKey, schedule: Schedule) -> Need? {
