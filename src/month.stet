@@ -56,7 +56,7 @@ pub data Day { date: time.Date, times: Times? }
 fn Day.begun_somewhere(self) -> Moment { @date.start_of_day() - 1m * timetable.eastmost_offset }
 
 // By now, this date's sun has set in every time zone, whatever row is supplied for it.
-pub fn Day.over_everywhere(self) -> Moment { @date.start_of_day() + 48h }
+fn Day.over_everywhere(self) -> Moment { @date.start_of_day() + 48h }
 
 // The days of Ramadan, in order.
 pub data Month { days: List<Day> } where not days.is_empty()
@@ -72,9 +72,32 @@ pub spec fn Month.is_fasting(self, moment: Moment) -> Bool {
   }
 }
 
+// Whether it's noon of the next date at -12:00, or later.
+spec fn is_over_everywhere(date: time.Date, moment: Moment) -> Bool {
+  moment >= date.start_of_day() + 36h + 12h
+}
+
+pub spec fn Month.is_over(self, moment: Moment) -> Bool {
+  is_over_everywhere(@days[@days.size - 1].date, moment)
+}
+
+// Whether it's certain that a day's mark came before this moment. NOTES.md has the rule.
+pub spec fn Month.is_behind(self, day: Day, mark: Mark, moment: Moment) -> Bool {
+  if day.times is some(times) { return times.at(mark) < moment }
+
+  is_over_everywhere(day.date, moment) or any later in @days {
+    later.date > day.date and later.times is some(times) and match mark {
+      :suhoor => times.midnight <= moment
+      :sunset => times.suhoor <= moment
+    }
+  }
+}
+
 // For a missing day, this is only true if it's certain: the date is over everywhere, or the
 // household has reached a later day that it did supply.
 pub fn Month.has_passed(self, day: Day, mark: Mark, now: Moment) -> Bool {
+  claim result == @is_behind(day, mark, now)
+
   if day.times is some(times) { return times.at(mark) < now }
 
   now >= day.over_everywhere() or @days.any(later => {
@@ -95,9 +118,28 @@ fn Month.may_have_begun(self, day: Day, now: Moment) -> Bool {
 
 // ## Greetings
 
+// Whether this is the first day whose mark may be still to come, be it supplied or missing.
+pub spec fn Month.is_next(self, index: Int, mark: Mark, sent: Moment) -> Bool {
+  0 <= index < @days.size
+    and not @is_behind(@days[index], mark, sent)
+    and every earlier in 0..index { @is_behind(@days[earlier], mark, sent) }
+}
+
 // When a greeting for the next sunset or predawn meal is due.
 pub fn Month.next(self, mark: Mark, sent: Moment) -> Due {
   claim if result is :at(moment) { @lists(mark, moment) and moment >= sent }
+
+  // A missing day isn't skipped: the greeting waits for it.
+  claim match result {
+    :at(moment) => any index, day in @days {
+      @is_next(index, mark, sent) and day.times is some(times) and times.at(mark) == moment
+    }
+    :waiting(:day(date)) => any index, day in @days {
+      @is_next(index, mark, sent) and day.times is none and day.date == date
+    }
+    :waiting(:next_ramadan) => every day in @days { @is_behind(day, mark, sent) }
+    :waiting(:start) => false
+  }
 
   day = @days.first_where(day => not @has_passed(day, mark, sent))
     else return :waiting(:next_ramadan)
@@ -109,7 +151,16 @@ pub fn Month.next(self, mark: Mark, sent: Moment) -> Due {
 pub fn Month.on_day(self, number: DayNumber, mark: Mark, sent: Moment) -> Due {
   // No other day stands in for the one that was named.
   claim if result is :at(moment) {
-    @days.get(number - 1)?.times is some(times) and times.at(mark) == moment
+    @days.get(number - 1)?.times is some(times) and times.at(mark) == moment and not @is_over(sent)
+  }
+
+  // It only waits for that day's row, or for a Ramadan that has such a day and isn't over.
+  claim if result is :waiting(need) {
+    if @days.get(number - 1) is some(day) and not @is_over(sent) {
+      day.times is none and need == :day(day.date)
+    } else {
+      need is :next_ramadan
+    }
   }
 
   if sent >= @days[@days.size - 1].over_everywhere() { return :waiting(:next_ramadan) }

@@ -19,8 +19,10 @@ pub fn Schedule.due(self, post: Post, from: Moment) -> Due {
   }
 
   claim if result is :at(due) and post.draft.when is :next(mark) {
-    @month is some(month) and any day in month.days {
-      day.times is some(times) and post.sent <= times.at(mark) <= due
+    @month is some(month) and any index, day in month.days {
+      month.is_next(index, mark, post.sent)
+        and day.times is some(times)
+        and post.sent <= times.at(mark) <= due
     }
   }
 
@@ -28,9 +30,19 @@ pub fn Schedule.due(self, post: Post, from: Moment) -> Due {
   claim if post.draft.when is :on_day(number, mark)
       and @month is some(month)
       and month.days.get(number - 1)?.times is some(times)
-      and post.sent < month.days[month.days.size - 1].over_everywhere()
+      and not month.is_over(post.sent)
       and (post.draft.topic is :chat or not @holds_food) {
     result == :at(max(times.at(mark), from))
+  }
+
+  claim if post.draft.when is :next(mark)
+      and @month is some(month)
+      and (post.draft.topic is :chat or not @holds_food) {
+    every index, day in month.days {
+      if month.is_next(index, mark, post.sent) and day.times is some(times) {
+        result == :at(max(times.at(mark), from))
+      }
+    }
   }
 
   // Held food is never due in a fast.
