@@ -175,13 +175,30 @@ fn Day.due(self, mark: Mark) -> Due {
 
 // ## Fasts
 
+// Whether this day is missing, and nothing rules out that it's under way. NOTES.md has the rule.
+pub spec fn Month.is_in_doubt(self, day: Day, moment: Moment) -> Bool {
+  day.times is none
+    and not @is_behind(day, :sunset, moment)
+    and moment >= day.date.start_of_day() - 14h
+    and every earlier in @days {
+      if earlier.date < day.date and earlier.times is some(times) { moment >= times.midnight + 24h }
+    }
+}
+
+// Whether the household is known not to be fasting.
+pub spec fn Month.may_eat(self, moment: Moment) -> Bool {
+  not @is_fasting(moment) and every day in @days { not @is_in_doubt(day, moment) }
+}
+
 // Returns the first time, from `from` on, at which the household isn't fasting. If only a missing
 // day could tell, it waits for that.
 pub fn Month.after_fast(self, from: Moment) -> Due {
-  claim if result is :at(end) { end >= from and not @is_fasting(end) }
+  claim if result is :at(end) { end >= from and @may_eat(end) }
   claim if result is :at(end) { end == from or @lists(:sunset, end) }
 
-  // It holds nothing for longer than the fast, and only waits for a day that really is missing.
+  // It holds nothing for longer than the fast, and only waits for a missing day that may be
+  // under way when that ends.
+  claim if @may_eat(from) { result == :at(from) }
   claim if result is :at(end) {
     every moment: Moment {
       if from <= moment < end { @is_fasting(moment) }
@@ -189,7 +206,9 @@ pub fn Month.after_fast(self, from: Moment) -> Due {
   }
 
   claim if result is :waiting(need) {
-    any day in @days { day.times is none and need == :day(day.date) }
+    any day in @days {
+      @is_in_doubt(day, @end_of_fast(from)) and need == :day(day.date)
+    }
   }
 
   end = @end_of_fast(from)
@@ -205,6 +224,11 @@ pub fn Month.after_fast(self, from: Moment) -> Due {
 // Returns the first moment from `from` on that's in none of the supplied fasts. Two of them can
 // overlap, as while a household corrects its offset a row at a time.
 fn Month.end_of_fast(self, from: Moment) -> Moment {
+  claim result >= from and not @is_fasting(result)
+  claim every moment: Moment {
+    if from <= moment < result { @is_fasting(moment) }
+  }
+
   var end = from
   while @sunset_of_fast_at(end) is some(sunset) { end = sunset }
 
@@ -217,4 +241,40 @@ fn Month.sunset_of_fast_at(self, now: Moment) -> Moment? {
   }
 
   none
+}
+
+// ## Whatever a missing day turns out to be
+
+// Whether this row could be supplied for a missing date without running into the days around it.
+spec fn Month.has_room_for(self, date: time.Date, missing: Times) -> Bool {
+  every day in @days {
+    if day.times is some(times) {
+      (day.date >= date or times.midnight + 24h <= missing.dawn)
+        and (day.date <= date
+          or (missing.suhoor < times.midnight and missing.sunset < times.suhoor))
+    }
+  }
+}
+
+// Held food doesn't go out in a fast that the household has yet to tell the broker of.
+pub proof fn food_misses_an_unknown_fast(month: Month, day: Day, row: Row, from: Moment) {
+  require month.days.has(day) and day.times is none
+  require month.has_room_for(day.date, Times(day.date, row))
+
+  spec times = Times(day.date, row)
+  claim if month.after_fast(from) is :at(due) { not (times.dawn <= due < times.sunset) }
+}
+
+// `Month.next` only passes over a missing day if the greeting really was sent too late for it.
+pub proof fn greeting_skips_no_unknown_day(
+  month: Month,
+  day: Day,
+  row: Row,
+  mark: Mark,
+  sent: Moment,
+) {
+  require day.times is none
+  require month.has_room_for(day.date, Times(day.date, row))
+
+  claim if month.is_behind(day, mark, sent) { Times(day.date, row).at(mark) < sent }
 }

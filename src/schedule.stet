@@ -45,9 +45,9 @@ pub fn Schedule.due(self, post: Post, from: Moment) -> Due {
     }
   }
 
-  // Held food is never due in a fast.
+  // Held food is never due in a fast, or while a missing day may be under way.
   claim if result is :at(due) and @holds_food and post.draft.topic is :food {
-    @month is some(month) and not month.is_fasting(due)
+    @month is some(month) and month.may_eat(due)
   }
 
   // Whatever is put off is put off to a time in the reader's own timetable.
@@ -66,6 +66,16 @@ pub fn Schedule.due(self, post: Post, from: Moment) -> Due {
 
   claim if post.draft.when is :now and (post.draft.topic is :chat or not @holds_food) {
     result == :at(from)
+  }
+
+  claim if post.draft.when is :now and @month is some(month) and month.may_eat(from) {
+    result == :at(from)
+  }
+
+  // A reader is only asked for what they really haven't supplied.
+  claim if result is :waiting(:start) { @month is none }
+  claim if result is :waiting(:day(date)) {
+    @month is some(month) and any day in month.days { day.date == date and day.times is none }
   }
 
   earliest = match @addressed_moment(post, from) {
