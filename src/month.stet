@@ -230,7 +230,11 @@ fn Month.end_of_fast(self, from: Moment) -> Moment {
   }
 
   var end = from
-  while @sunset_of_fast_at(end) is some(sunset) { end = sunset }
+  while @sunset_of_fast_at(end) is some(sunset) {
+    decreases @days.count(day => day.times is some(times) and times.sunset > end)
+
+    end = sunset
+  }
 
   end
 }

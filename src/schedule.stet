@@ -6,11 +6,17 @@ import ./posts { Post }
 pub data Schedule { month: Month?, holds_food: Bool }
 
 pub fn Schedule.new(reader: Household) -> Schedule {
+  claim never panics
+  claim terminates
+
   Schedule { month: reader.month(), holds_food: reader.holds_food }
 }
 
 // Returns the first time, from `from` on, at which the reader may have this post.
 pub fn Schedule.due(self, post: Post, from: Moment) -> Due {
+  claim never panics
+  claim terminates
+
   // A greeting is never due before its moment, and has no time unless the timetable gives that.
   claim if result is :at(due) and post.draft.when is :on_day(number, mark) {
     @month is some(month)
@@ -92,5 +98,12 @@ fn Schedule.addressed_moment(self, post: Post, from: Moment) -> Due {
     :now => :at(from)
     :next(mark) => (@month else return :waiting(:start)).next(mark, post.sent)
     :on_day(number, mark) => (@month else return :waiting(:start)).on_day(number, mark, post.sent)
+  }
+}
+
+// Asking again gives the same time, right up until that time.
+pub proof fn due_time_stands(schedule: Schedule, post: Post, from: Moment, later: Moment) {
+  claim if schedule.due(post, from) is :at(due) and from <= later <= due {
+    schedule.due(post, later) == :at(due)
   }
 }
