@@ -1,6 +1,7 @@
 // The requests that write. Each edits a draft of the State, which is discarded if it's rejected.
 import ./delivery
 import ./household { Name }
+import ./posts { Post }
 import ./protocol { Command }
 import ./queries
 import ./rejection { Rejection }
@@ -9,6 +10,21 @@ import ./state { State }
 // Returns the reply.
 pub fn run(edit state: State, caller: Name, command: Command, family: [Name], now: Moment) -> Text
     fails Rejection {
+  // A household's timetable only changes by a setting of its own.
+  claim every name: Name {
+    if name != caller or command is not :set(_) {
+      identical(state.households.row(name), (old state).households.row(name))
+    }
+  }
+
+  claim if succeeds and command is :set(setting) {
+    state.household(caller).differs_by((old state).household(caller), setting)
+  }
+
+  claim if succeeds and command is :post(draft) {
+    state.has_published(old state, Post { sender: caller, sent: now, draft }, family)
+  }
+
   match command {
     :set(setting) => {
       var household = state.household(caller)

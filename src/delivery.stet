@@ -14,14 +14,37 @@ const max_batch_size = 1_000
 
 pub fn publish(edit state: State, sender: Name, draft: Draft, family: [Name], now: Moment) -> PostId
     fails Rejection {
+  claim identical(state.households, (old state).households)
+  claim if succeeds {
+    Int(result) == (old state).posts.size() + 1
+      and state.has_published(old state, Post { sender, sent: now, draft }, family)
+  }
+
+  // A post within the quota is accepted, unless it answers one that its sender can't have seen.
+  claim succeeds
+    == ((old state).posts.count_by(it => it.sent_on, (sender, time.date(now))) < 5_000
+      and if draft.parent is some(parent) {
+        (old state).released.has((sender, parent))
+          or (old state).posts.row(parent)?.sender == sender
+      })
+
+  // An ordinary post goes out at once.
+  claim if succeeds and draft is Draft { parent: none, when: :now, topic: :chat, .. } {
+    every reader in family { state.released.has((reader, result)) }
+  }
+
   sent_today = state.posts.count_by(it => it.sent_on, (sender, time.date(now)))
   if sent_today >= max_posts_per_day { fail Rejection.quota }
 
   readers = readers_of(state, sender, draft, family)
   id = PostId(state.posts.size() + 1)
   state.posts.insert(id, Post { sender, sent: now, draft })
-  for reader in readers {
+  for done, reader in readers {
     invariant state.keeps_releases_of(old state)
+    invariant every earlier in readers[..done] { state.has_copy((earlier, id)) }
+    invariant if draft is Draft { parent: none, when: :now, topic: :chat, .. } {
+      every earlier in readers[..done] { state.released.has((earlier, id)) }
+    }
 
     add_copy(edit state, reader, id, now)
   }
@@ -48,6 +71,8 @@ fn add_copy(edit state: State, reader: Name, id: PostId, now: Moment) {
 // It has to run when that alarm rings, and whenever the reader changes a setting. A reply is
 // newer than its parent, so one pass releases a whole thread.
 pub fn settle(edit state: State, reader: Name, now: Moment, batch_size: Int = max_batch_size) {
+  claim identical(state.households, (old state).households)
+
   schedule = state.schedule(reader)
   size_before = state.inbox_size(reader)
   state.alarms.remove(reader)

@@ -67,23 +67,25 @@ fn Household.day(self, date: time.Date) -> Day {
 
 pub type Setting = start(Ramadan) | day(time.Date, Row) | drop(time.Date) | hold_food(Bool)
 
+// A setting changes what it names, and nothing else.
+pub spec fn Household.differs_by(self, earlier: Household, setting: Setting) -> Bool {
+  @ramadan == (if setting is :start(ramadan) { some(ramadan) } else { earlier.ramadan })
+    and @holds_food == (if setting is :hold_food(is_on) { is_on } else { earlier.holds_food })
+    and every date: time.Date {
+      @rows.get(date) == match setting {
+        :day(named, row) if named == date => some(row)
+        :drop(named) if named == date => none
+        else => earlier.rows.get(date)
+      }
+    }
+}
+
 pub fn Household.apply(edit self, setting: Setting) fails Rejection {
   // Only a new row for a full timetable is refused.
   claim fails
     == (setting is :day(date, _) and not (old @rows).has(date) and old @rows.size >= 1_000)
 
-  // A setting changes what it names, and nothing else.
-  claim @ramadan == if setting is :start(ramadan) { some(ramadan) } else { old @ramadan }
-  claim @holds_food == if setting is :hold_food(is_on) { is_on } else { old @holds_food }
-  claim if succeeds {
-    every date: time.Date {
-      @rows.get(date) == match setting {
-        :day(named, row) if named == date => some(row)
-        :drop(named) if named == date => none
-        else => (old @rows).get(date)
-      }
-    }
-  }
+  claim if succeeds { @differs_by(old self, setting) }
 
   match setting {
     :start(ramadan) => @ramadan = ramadan

@@ -110,6 +110,16 @@ pub spec fn State.keeps_releases_of(self, earlier: State) -> Bool {
 
 pub fn State.has_copy(self, key: CopyKey) -> Bool { @held.has(key) or @released.has(key) }
 
+// Whether this is the next post, and each of the family has a copy, unless it answers a post that
+// they have no copy of.
+pub spec fn State.has_published(self, earlier: State, post: Post, family: [Name]) -> Bool {
+  id = PostId(earlier.posts.size() + 1)
+  @posts.row(id) == post and every reader in family {
+    @has_copy((reader, id))
+      or (post.draft.parent is some(parent) and not earlier.has_copy((reader, parent)))
+  }
+}
+
 // Returns the post that this one answers, if the reader has yet to get that.
 pub fn State.awaited_parent(self, reader: Name, id: PostId) -> PostId? {
   parent = try @post(id).draft.parent
