@@ -15,6 +15,7 @@ const max_batch_size = 1_000
 pub fn publish(edit state: State, sender: Name, draft: Draft, family: [Name], now: Moment) -> PostId
     fails Rejection {
   claim identical(state.households, (old state).households)
+  claim state.keeps_releases_of(old state) and state.follows_from(old state, now)
   claim if succeeds {
     Int(result) == (old state).posts.size() + 1
       and state.has_published(old state, Post { sender, sent: now, draft }, family)
@@ -40,7 +41,7 @@ pub fn publish(edit state: State, sender: Name, draft: Draft, family: [Name], no
   id = PostId(state.posts.size() + 1)
   state.posts.insert(id, Post { sender, sent: now, draft })
   for done, reader in readers {
-    invariant state.keeps_releases_of(old state)
+    invariant state.keeps_releases_of(old state) and state.follows_from(old state, now)
     invariant every earlier in readers[..done] { state.has_copy((earlier, id)) }
     invariant if draft is Draft { parent: none, when: :now, topic: :chat, .. } {
       every earlier in readers[..done] { state.released.has((earlier, id)) }
@@ -72,12 +73,13 @@ fn add_copy(edit state: State, reader: Name, id: PostId, now: Moment) {
 // newer than its parent, so one pass releases a whole thread.
 pub fn settle(edit state: State, reader: Name, now: Moment, batch_size: Int = max_batch_size) {
   claim identical(state.households, (old state).households)
+  claim state.keeps_releases_of(old state) and state.follows_from(old state, now)
 
   schedule = state.schedule(reader)
   size_before = state.inbox_size(reader)
   state.alarms.remove(reader)
   for (_, id) in state.held.all().under(reader).keys() {
-    invariant state.keeps_releases_of(old state)
+    invariant state.keeps_releases_of(old state) and state.follows_from(old state, now)
 
     if state.inbox_size(reader) - size_before >= batch_size {
       return ring_by(edit state, reader, now + 1ms)  // An alarm that has rung needs a new time.
@@ -92,7 +94,9 @@ pub fn settle(edit state: State, reader: Name, now: Moment, batch_size: Int = ma
 // Releases a held copy if it's due. Otherwise returns when to offer it again, if time is all that
 // it's waiting for.
 fn offer(edit state: State, reader: Name, schedule: Schedule, id: PostId, now: Moment) -> Moment? {
-  claim state.keeps_releases_of(old state)
+  proved require schedule == state.schedule(reader)
+
+  claim state.keeps_releases_of(old state) and state.follows_from(old state, now)
 
   // A reply is only released to a reader who already has the post that it answers.
   claim if state.released.has((reader, id)) and not (old state).released.has((reader, id)) {
@@ -109,9 +113,20 @@ fn offer(edit state: State, reader: Name, schedule: Schedule, id: PostId, now: M
 
   if due > now { return due }
 
+  release(edit state, reader, id, now)
+  none
+}
+
+fn release(edit state: State, reader: Name, id: PostId, now: Moment) {
+  claim if (old state).is_valid() and (old state).held.has((reader, id)) { state.is_valid() }
+
   state.held.remove((reader, id))
   state.released.insert((reader, id), Release { number: state.inbox_size(reader) + 1, at: now })
-  none
+  prove every name: Name {
+    state.released.count_in(:under(name)) >= (old state).released.count_in(:under(name))
+  }
+
+  prove state.released.count_in(:under(reader)) == (old state).released.count_in(:under(reader)) + 1
 }
 
 fn ring_by(edit state: State, reader: Name, at: Moment) {

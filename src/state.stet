@@ -1,4 +1,6 @@
 // The stored data, and the rules that every change to it has to follow.
+part validity
+
 import time
 import server/saved_state
 import server/store
@@ -78,6 +80,14 @@ pub State is saved_state.Stored {
     replies_follow =
       after.released.all_changes(before.released, (key, _, _) => after.follows_its_parent(key))
     tx.guard_rule("a reply comes after the post that it answers", replies_follow)
+
+    // The last three are proved as well, of any data that the broker could have saved.
+    if not tx.skips_proof {
+      proved require if before.is_valid() { after.is_valid() }
+      proved require if before.is_valid() { none_is_lost }
+      proved require if before.is_valid() { all_are_due }
+      proved require if before.is_valid() { replies_follow }
+    }
   }
 }
 
@@ -100,12 +110,6 @@ pub fn State.schedule(self, reader: Name) -> Schedule {
 pub fn State.unmet_need(self, key: CopyKey, schedule: Schedule) -> Need? {
   held = @held.get(key) else panic("the copy is held")
   if schedule.due(@post(key.1), held.since) is :waiting(need) { need } else { none }
-}
-
-pub spec fn State.keeps_releases_of(self, earlier: State) -> Bool {
-  every key: CopyKey {
-    if earlier.released.row(key) is some(release) { @released.row(key) == release }
-  }
 }
 
 pub fn State.has_copy(self, key: CopyKey) -> Bool { @held.has(key) or @released.has(key) }

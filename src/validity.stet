@@ -1,0 +1,51 @@
+// What's true of all the data that the broker could have saved. Only proofs use this.
+part of state
+
+// Posts are numbered from 1, and a reply is newer than its parent.
+pub spec fn State.has_posts_in_order(self) -> Bool {
+  every id: PostId {
+    if @posts.row(id) is some(post) {
+      1 <= Int(id) <= @posts.count_in(:all)
+        and if post.draft.parent is some(parent) { 1 <= Int(parent) < Int(id) }
+    }
+  }
+}
+
+// Each copy is of a real post, and is either held or has a place in its reader's inbox.
+pub spec fn State.is_valid(self) -> Bool {
+  held_are_real = every key: CopyKey {
+    if @held.row(key) is not none { @posts.row(key.1) is not none and @released.row(key) is none }
+  }
+
+  released_are_numbered = every key: CopyKey {
+    if @released.row(key) is some(release) {
+      @posts.row(key.1) is not none and 1 <= release.number <= @released.count_in(:under(key.0))
+    }
+  }
+
+  @has_posts_in_order() and held_are_real and released_are_numbered
+}
+
+pub proof fn new_state_is_valid() { claim State {}.is_valid() }
+
+pub spec fn State.keeps_releases_of(self, earlier: State) -> Bool {
+  every key: CopyKey {
+    if earlier.released.row(key) is some(release) { @released.row(key) == release }
+  }
+}
+
+// Whether the data is still valid, no copy has been lost, and each one that has been released was
+// due and came after its parent.
+pub spec fn State.follows_from(self, earlier: State, now: Moment) -> Bool {
+  none_is_lost = every key: CopyKey {
+    if earlier.has_copy(key) { @has_copy(key) }
+  }
+
+  releases_were_fair = every key: CopyKey {
+    if @released.has(key) and not earlier.released.has(key) {
+      @posts.has(key.1) and @is_due(key, now) and @follows_its_parent(key)
+    }
+  }
+
+  if earlier.is_valid() { @is_valid() and none_is_lost and releases_were_fair }
+}
