@@ -25,6 +25,10 @@ pub fn run(edit state: State, caller: Name, command: Command, family: [Name], no
     state.has_published(old state, Post { sender: caller, sent: now, draft }, family)
   }
 
+  // These are what `State.rules` needs.
+  claim if (old state).is_valid() and (old state).has_alarms(now) { state.has_alarms(now) }
+  claim state.keeps_releases_of(old state) and state.follows_from(old state, now)
+
   match command {
     :set(setting) => {
       var household = state.household(caller)

@@ -4,7 +4,7 @@ import ./household { Name }
 import ./posts { Draft, Post, PostId }
 import ./rejection { Rejection }
 import ./schedule { Schedule }
-import ./state { Alarm, Held, Release, State }
+import ./state { Alarm, CopyKey, Held, Release, State }
 
 // This keeps one runaway client from quickly filling the broker.
 const max_posts_per_day = 5_000
@@ -16,6 +16,7 @@ pub fn publish(edit state: State, sender: Name, draft: Draft, family: [Name], no
     fails Rejection {
   claim identical(state.households, (old state).households)
   claim state.keeps_releases_of(old state) and state.follows_from(old state, now)
+  claim if (old state).is_valid() and (old state).has_alarms(now) { state.has_alarms(now) }
   claim if succeeds {
     Int(result) == (old state).posts.size() + 1
       and state.has_published(old state, Post { sender, sent: now, draft }, family)
@@ -42,6 +43,7 @@ pub fn publish(edit state: State, sender: Name, draft: Draft, family: [Name], no
   state.posts.insert(id, Post { sender, sent: now, draft })
   for done, reader in readers {
     invariant state.keeps_releases_of(old state) and state.follows_from(old state, now)
+    invariant if (old state).is_valid() and (old state).has_alarms(now) { state.has_alarms(now) }
     invariant every earlier in readers[..done] { state.has_copy((earlier, id)) }
     invariant if draft is Draft { parent: none, when: :now, topic: :chat, .. } {
       every earlier in readers[..done] { state.released.has((earlier, id)) }
@@ -63,6 +65,12 @@ fn readers_of(state: State, sender: Name, draft: Draft, family: [Name]) -> List<
 }
 
 fn add_copy(edit state: State, reader: Name, id: PostId, now: Moment) {
+  claim if (old state).is_valid()
+      and Int(id) == state.posts.size()
+      and (old state).has_alarms(now) {
+    state.has_alarms(now)
+  }
+
   state.held.insert((reader, id), Held { since: now })
   due = offer(edit state, reader, state.schedule(reader), id, now) else return
   ring_by(edit state, reader, due)
@@ -75,10 +83,38 @@ pub fn settle(edit state: State, reader: Name, now: Moment, batch_size: Int = ma
   claim identical(state.households, (old state).households)
   claim state.keeps_releases_of(old state) and state.follows_from(old state, now)
 
+  claim if (old state).is_valid() {
+    every key: CopyKey {
+      if key.0 == reader or (old state).has_alarm(key, now) { state.has_alarm(key, now) }
+    }
+  }
+
   schedule = state.schedule(reader)
   size_before = state.inbox_size(reader)
   state.alarms.remove(reader)
-  for (_, id) in state.held.all().under(reader).keys() {
+  keys = state.held.all().under(reader).keys()
+  prove every key in keys { key.0 == reader }
+  prove every key: CopyKey {
+    if key.0 == reader and state.held.has(key) { keys.has(key) }
+  }
+
+  prove every j in 0..keys.size {
+    every i in 0..j { Int(keys[i].1) < Int(keys[j].1) }
+  }
+
+  for done, (_, id) in keys {
+    invariant every key: CopyKey {
+      if state.held.has(key) { (old state).held.has(key) }
+    }
+
+    invariant every key: CopyKey {
+      if key.0 != reader and (old state).has_alarm(key, now) { state.has_alarm(key, now) }
+    }
+
+    invariant if (old state).is_valid() {
+      every i in 0..done { state.has_alarm(keys[i], now) }
+    }
+
     invariant state.keeps_releases_of(old state) and state.follows_from(old state, now)
 
     if state.inbox_size(reader) - size_before >= batch_size {
@@ -97,6 +133,22 @@ fn offer(edit state: State, reader: Name, schedule: Schedule, id: PostId, now: M
   proved require schedule == state.schedule(reader)
 
   claim state.keeps_releases_of(old state) and state.follows_from(old state, now)
+
+  // It's released if it's due, and only then. If it's due later, that's the time that is returned.
+  spec key = (reader, id)
+  spec is_first = (old state).blocker(key) is none
+  claim state.released.has(key)
+    == ((old state).released.has(key) or (is_first and (old state).own_time(key, now) == now))
+  claim if is_first and state.is_timed(key) {
+    result is some(due) and due > now and state.own_time(key, now) == due
+  }
+
+  claim every other: CopyKey {
+    if other != key {
+      state.held.row(other) == (old state).held.row(other)
+        and state.released.row(other) == (old state).released.row(other)
+    }
+  }
 
   // A reply is only released to a reader who already has the post that it answers.
   claim if state.released.has((reader, id)) and not (old state).released.has((reader, id)) {

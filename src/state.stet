@@ -1,5 +1,5 @@
 // The stored data, and the rules that every change to it has to follow.
-part validity
+part timeliness, validity
 
 import time
 import server/saved_state
@@ -87,6 +87,9 @@ pub State is saved_state.Stored {
       proved require if before.is_valid() { none_is_lost }
       proved require if before.is_valid() { all_are_due }
       proved require if before.is_valid() { replies_follow }
+
+      // No change leaves a copy that has a due time without an alarm.
+      proved require if before.is_valid() and before.has_alarms(tx.now) { after.has_alarms(tx.now) }
     }
   }
 }
