@@ -17,6 +17,7 @@ pub fn publish(edit state: State, sender: Name, draft: Draft, family: [Name], no
   claim identical(state.households, (old state).households)
   claim state.keeps_releases_of(old state) and state.follows_from(old state, now)
   claim if (old state).is_valid() and (old state).has_alarms(now) { state.has_alarms(now) }
+  claim if (old state).is_valid() { state.keeps_to_schedule(old state, now) }
   claim if succeeds {
     Int(result) == (old state).posts.size() + 1
       and state.has_published(old state, Post { sender, sent: now, draft }, family)
@@ -42,6 +43,7 @@ pub fn publish(edit state: State, sender: Name, draft: Draft, family: [Name], no
   id = PostId(state.posts.size() + 1)
   state.posts.insert(id, Post { sender, sent: now, draft })
   for done, reader in readers {
+    invariant if (old state).is_valid() { state.keeps_to_schedule(old state, now) }
     invariant state.keeps_releases_of(old state) and state.follows_from(old state, now)
     invariant if (old state).is_valid() and (old state).has_alarms(now) { state.has_alarms(now) }
     invariant every earlier in readers[..done] { state.has_copy((earlier, id)) }
@@ -89,6 +91,14 @@ pub fn settle(edit state: State, reader: Name, now: Moment, batch_size: Int = ma
     }
   }
 
+  claim if (old state).is_valid() { state.keeps_to_schedule(old state, now) }
+
+  // It releases all that's due, or else a whole batch.
+  claim if (old state).is_valid() {
+    state.is_settled(reader, now)
+      or state.inbox_size(reader) - (old state).inbox_size(reader) >= batch_size
+  }
+
   schedule = state.schedule(reader)
   size_before = state.inbox_size(reader)
   state.alarms.remove(reader)
@@ -103,6 +113,7 @@ pub fn settle(edit state: State, reader: Name, now: Moment, batch_size: Int = ma
   }
 
   for done, (_, id) in keys {
+    invariant if (old state).is_valid() { state.keeps_to_schedule(old state, now) }
     invariant every key: CopyKey {
       if state.held.has(key) { (old state).held.has(key) }
     }
@@ -112,7 +123,9 @@ pub fn settle(edit state: State, reader: Name, now: Moment, batch_size: Int = ma
     }
 
     invariant if (old state).is_valid() {
-      every i in 0..done { state.has_alarm(keys[i], now) }
+      every i in 0..done {
+        state.has_alarm(keys[i], now) and not state.is_ready(keys[i], now)
+      }
     }
 
     invariant state.keeps_releases_of(old state) and state.follows_from(old state, now)

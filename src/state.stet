@@ -90,6 +90,9 @@ pub State is saved_state.Stored {
 
       // No change leaves a copy that has a due time without an alarm.
       proved require if before.is_valid() and before.has_alarms(tx.now) { after.has_alarms(tx.now) }
+
+      // Nor does one move a time that a sender was told, unless it changes the reader's settings.
+      proved require if before.is_valid() { after.keeps_to_schedule(before, tx.now) }
     }
   }
 }

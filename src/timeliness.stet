@@ -66,3 +66,114 @@ proof fn own_time_stands(state: State, key: CopyKey, from: Moment, later: Moment
     )
   }
 }
+
+// ## The times that senders are told
+
+// When a reader will have a post, counting the held thread above it, or none if it's waiting.
+// `forecast.status` claims that this is what it tells a sender. It's `now` for a released copy.
+pub spec fn State.told_time(self, reader: Name, id: PostId, now: Moment) -> Moment? {
+  decreases max(Int(id), 0)
+
+  if @released.row((reader, id)) is not none { return now }
+  parent = @blocker((reader, id)) else return @own_time((reader, id), now)
+  if not (0 <= Int(parent) < Int(id)) { return none }
+  @own_time((reader, id), try @told_time(reader, parent, now))
+}
+
+// Unless its reader's settings have changed, each copy of an earlier post is as it was, or was due
+// now and has been released, or had no time and has begun to wait.
+pub spec fn State.keeps_to_schedule(self, earlier: State, now: Moment) -> Bool {
+  every key: CopyKey {
+    if identical(@households.row(key.0), earlier.households.row(key.0))
+        and earlier.posts.row(key.1) is some(post) {
+      is_as_it_was =
+        @held.row(key) == earlier.held.row(key) and @released.row(key) == earlier.released.row(key)
+      had_its_turn = earlier.released.row(key) is none and @blocker(key) is none
+      went_on_time = @released.row(key) is not none and earlier.own_time(key, now) == now
+      began_to_wait =
+        @released.row(key) is none and earlier.own_time(key, now) is none and not @is_timed(key)
+
+      @posts.row(key.1) == post
+        and (is_as_it_was or (had_its_turn and (went_on_time or began_to_wait)))
+    }
+  }
+}
+
+// A change leaves the told time alone. So if it releases a copy, that time is now.
+pub proof fn no_change_moves_a_told_time(
+  before: State,
+  after: State,
+  reader: Name,
+  id: PostId,
+  now: Moment,
+) {
+  require before.is_valid() and after.keeps_to_schedule(before, now)
+  require before.posts.row(id) is not none
+  require identical(after.households.row(reader), before.households.row(reader))
+  claim after.told_time(reader, id, now) == before.told_time(reader, id, now)
+  decreases max(Int(id), 0)
+
+  if before.blocker((reader, id)) is some(parent) {
+    no_change_moves_a_told_time(before, after, reader, parent, now)
+  }
+}
+
+// The reader's alarm rings by the told time, and until it rings, that time stays the same.
+pub proof fn told_time_stands_until_the_alarm(
+  state: State,
+  reader: Name,
+  id: PostId,
+  now: Moment,
+  later: Moment,
+) {
+  require state.has_alarms(now) and state.released.row((reader, id)) is none
+  claim if state.told_time(reader, id, now) is some(told) {
+    state.alarms.row(reader) is some(alarm)
+      and if alarm.at > now + 1ms {
+        alarm.at <= told
+          and if now <= later <= alarm.at { state.told_time(reader, id, later) == told }
+      }
+  }
+
+  decreases max(Int(id), 0)
+
+  key = (reader, id)
+  if state.blocker(key) is some(parent) {
+    if 0 <= Int(parent) < Int(id) and state.told_time(reader, parent, now) is some(from) {
+      told_time_stands_until_the_alarm(state, reader, parent, now, later)
+      own_time_stands(state, key, from, from)
+    }
+  } else {
+    prove state.has_alarm(key, now)
+    own_time_stands(state, key, now, later)
+  }
+}
+
+// Whether none of a reader's held copies is ready to be released.
+pub spec fn State.is_settled(self, reader: Name, now: Moment) -> Bool {
+  every key: CopyKey {
+    if key.0 == reader { not @is_ready(key, now) }
+  }
+}
+
+pub spec fn State.is_ready(self, key: CopyKey, now: Moment) -> Bool {
+  @blocker(key) is none and @own_time(key, now) == now
+}
+
+// Once their alarm has been dealt with, a reader has every post whose told time has come.
+pub proof fn nothing_is_overdue(state: State, reader: Name, id: PostId, now: Moment) {
+  require state.is_settled(reader, now) and state.released.row((reader, id)) is none
+  claim if state.told_time(reader, id, now) is some(told) { told > now }
+  decreases max(Int(id), 0)
+
+  key = (reader, id)
+  if state.blocker(key) is some(parent) {
+    if 0 <= Int(parent) < Int(id) and state.told_time(reader, parent, now) is some(from) {
+      nothing_is_overdue(state, reader, parent, now)
+      own_time_stands(state, key, from, from)
+    }
+  } else {
+    prove not state.is_ready(key, now)
+    own_time_stands(state, key, now, now)
+  }
+}

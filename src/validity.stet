@@ -6,7 +6,9 @@ pub spec fn State.has_posts_in_order(self) -> Bool {
   every id: PostId {
     if @posts.row(id) is some(post) {
       1 <= Int(id) <= @posts.count_in(:all)
-        and if post.draft.parent is some(parent) { 1 <= Int(parent) < Int(id) }
+        and if post.draft.parent is some(parent) {
+          Int(parent) < Int(id) and @posts.row(parent) is not none
+        }
     }
   }
 }
