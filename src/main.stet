@@ -12,8 +12,16 @@ import server/listener
 import server/saved_state
 import ./delivery
 import ./household { Name }
+import ./queries
 import ./state { database }
 import ./talk
+import ./wording
+
+// The data only changes by a request or an alarm, and a post is only shown from an inbox.
+claim never uses saved_state.Database.change except [talk.respond, ring_alarms]
+claim never uses talk.respond except [talk.handle_connection]
+claim never uses wording.message except [queries.message]
+claim never uses queries.message except [talk.send_new_messages]
 
 data Options is cli.Cli {
   listen: net.Address,  // where households connect

@@ -22,6 +22,13 @@ pub fn run(state: State, caller: Name, query: Query, family: [Name], now: Moment
 
 // Returns the line for this place in a reader's inbox.
 pub fn message(state: State, reader: Name, number: Int) -> Text {
+  // It only shows a post that has been released to this reader.
+  claim any shown: PostId {
+    state.released.row((reader, shown))?.number == number
+      and state.posts.row(shown) is some(post)
+      and result == wording.message(number, shown, post)
+  }
+
   id = state.inbox_entry(reader, number)
   wording.message(number, id, state.post(id))
 }

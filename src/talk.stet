@@ -28,6 +28,16 @@ pub data Family { tokens: config.Tokens, names: List<Name> }
 data Session { caller: Name, seen: Int }
 
 pub fn handle_connection(edit connection: listener.Connection, family: Family) {
+  // Every request is run as the household that signed in.
+  claim before respond(caller, _, _) { last sign_in returned first and caller == first.caller }
+
+  // The connection goes through its own inbox from where it signed in, with no gap or repeat.
+  claim before queries.message(_, reader, number) {
+    last sign_in returned first
+      and reader == first.caller
+      and number == first.seen + queries.message.calls.size + 1
+  }
+
   connection.mark_idle()
   hello = connection.read_line(max_line_size)
   var session = sign_in(connection.socket, hello, family) catch reason {
@@ -55,6 +65,18 @@ pub fn handle_connection(edit connection: listener.Connection, family: Family) {
 }
 
 fn sign_in(socket: net.Conn, line: [u8], family: Family) -> Session fails Rejection {
+  // It only lets in the owner of the token that was sent, at the place that they asked for.
+  claim if succeeds {
+    protocol.parse_hello(line) returns said
+      and (said.seen is none or said.seen == result.seen)
+      and any auth_throttle.verify_token_text(_, token, tokens) returned outcome {
+        token == said.token
+          and identical(tokens, family.tokens)
+          and outcome is :valid(owner)
+          and owner == result.caller
+      }
+  }
+
   hello = protocol.parse_hello(line)
   caller = match auth_throttle.verify_token_text(socket, hello.token, family.tokens) {
     :valid(name) => Name.of(name) else panic("main has checked every name")
@@ -69,6 +91,14 @@ fn sign_in(socket: net.Conn, line: [u8], family: Family) -> Session fails Reject
 }
 
 fn send_new_messages(edit connection: listener.Connection, edit session: Session) {
+  claim before listener.Connection.send(_, bytes) {
+    last queries.message returned line and bytes == line.bytes
+  }
+
+  claim if succeeds {
+    listener.Connection.send.calls.size == queries.message.calls.size
+  }
+
   inbox_size = database.state().inbox_size(session.caller)
   while session.seen < inbox_size {
     session.seen += 1
@@ -88,6 +118,9 @@ fn read_line_or_news(edit connection: listener.Connection, session: Session) -> 
 }
 
 fn respond(caller: Name, line: [u8], family: [Name]) -> Text {
+  claim before commands.run(_, name, _, names, _) { name == caller and names == family }
+  claim before queries.run(_, name, _, _, _) { name == caller }
+
   match protocol.parse(line) {
     :query(query) => queries.run(database.state(), caller, query, family, Clock.now())
     :command(command) => database.change(rules.no_caller(), (state, tx) => {
