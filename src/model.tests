@@ -1,128 +1,175 @@
 // Plays random weeks of family life, and checks the rules in NOTES.md against plain records of what
-// each household said. Those records use none of the broker's own arithmetic.
+// each household said.
 import time
-import ./harness { Broker, utc }
-import ./household { Name }
+import ./harness { Broker }
+import ./homes { City, Edition, Event, Home, date_word, hour, moment, whole_day }
 import ./posts { PostId }
 
-// Local times are in hours: the meal is at 4, dawn at 5, and sunset as the row says.
-table Home | offset: Int | offset_word: Str {
-  jakarta  | 7           | "+07:00"
-  toronto  | -5          | "-05:00"
+const family_size = 3
+
+// The later Ramadans end around a leap day and a new year.
+table Year | first_fast: Str {
+  ordinary | "2027-02-08"
+  leap     | "2060-02-02"
+  turning  | "2032-12-03"
 }
 
-type February = Int where 8 <= it <= 12
-type SunsetHour = Int where 16 <= it <= 19
+// `skipped` is how many days of Ramadan come before the week.
+table Week | skipped: Int {
+  first    | -1
+  last     | 26
+}
+
+type Seat = Int where 0 <= it < family_size
+type Weekday = Int where 0 <= it <= 4
 type Small = Int where 0 <= it <= 3
 type Hours = Int where 1 <= it <= 14
-type Meal = suhoor | sunset
+type Nudge = Int where -1 <= it <= 1
+
+table Meal | event: Event {
+  suhoor   | :suhoor
+  sunset   | :sunset
+}
+
 type Address = now | next(Meal) | on_day(Small, Meal)
 
 type Step =
-  | start(Home, is_late: Bool)
-  | supply(Home, February, SunsetHour)
-  | drop(Home, February)
-  | hold(Home, Bool)
-  | post(Address, is_food: Bool)
-  | reply(back: Small, Address, is_food: Bool)
+  | start(Seat, is_late: Bool, is_short: Bool)
+  | supply(Seat, Weekday, Edition)
+  | drop(Seat, Weekday)
+  | hold(Seat, Bool)
+  | post(Seat, Address, is_food: Bool)
+  | reply(Seat, back: Small, Address, is_food: Bool)
   | pass(Hours)
+  | reach(Seat, Event, minutes: Nudge)
   | outage(Hours)
 
-data Said { first: Int = 8, sunsets: Map<Int, Int> = Map(), holds: Bool = false }
-data Sent { at: Moment, address: Address, is_food: Bool, parent: Int? }
+data Sent { sender: Seat, at: Int, meal: Meal?, day_number: Int?, is_food: Bool, parent: Int? }
 
 data World {
-  broker: Broker = Broker { family: ["jakarta", "toronto"] },
-  said: List<Said> = [Said {}, Said {}],
+  broker: Broker,
+  first_fast: Int,
+  week: Week,
+  homes: List<Home>,
   sent: List<Sent> = [],
-  arrived: List<(Home, Int)> = [],
-  told: Map<(Home, Int), Text> = Map(),  // what the sender last heard of each held copy
+  arrived: List<(Int, Int)> = [],
+  told: Map<(Int, Int), Text> = Map(),  // what the sender last heard of each held copy
 }
 
-fn Home.login(self) -> Name { Name.of(@name) else panic("it's one word") }
+fn World.new(year: Year, week: Week, first_city: City) -> World {
+  first_fast = (time.Date.parse(year.first_fast) else panic("it's a date")).day_number()
+  homes = List.filled_by(family_size, seat => Home {
+    city: City.all[(Int(first_city) + seat) % City.all.size],
+  })
 
-fn Home.moment(self, day: Int, hour: Int) -> Moment {
-  utc("02-01 00:00") + 24h * (day - 1) + 1h * (hour - @offset)
+  now = moment((first_fast + week.skipped) * whole_day + 9 * hour)
+  World { broker: Broker { now, family: homes.map(home => home.name()) }, first_fast, week, homes }
 }
 
-fn World.meal(self, home: Home, day: Int, meal: Meal) -> Moment? {
-  sunset = try @said[Int(home)].sunsets.get(day)
-  home.moment(day, if meal is :suhoor { 4 } else { sunset })
-}
+fn World.now(self) -> Int { @broker.now.seconds() / 60 }
+
+fn World.day(self, weekday: Weekday) -> Int { @first_fast + @week.skipped + weekday }
 
 // A change of settings takes back what senders were told about that household.
-fn World.set(edit self, home: Home, line: Str) {
-  @broker.ask(home.login(), line)
-  @told.retain((key, _) => key.0 != home)
+fn World.set(edit self, seat: Seat, line: Str) {
+  expect @broker.ask(@homes[seat].name(), line) == ["OK"]
+  @told.retain((key, _) => key.0 != seat)
 }
 
-fn World.send(edit self, parent: Int?, address: Address, is_food: Bool) {
-  verb = parent.map(id => "REPLY {id}") else "POST"
+fn World.send(edit self, sender: Seat, parent: Int?, address: Address, is_food: Bool) {
+  var post = Sent { sender, at: @now(), meal: none, day_number: none, is_food, parent }
   when = match address {
     :now => copy "now"
-    :next(meal) => copy meal.name
-    :on_day(index, meal) => "{meal.name}:{index + 1}"
+    :next(meal) => {
+      post.meal = meal
+      copy meal.name
+    }
+    :on_day(index, meal) => {
+      number = max(@week.skipped, 0) + index + 1
+      post.meal = meal
+      post.day_number = number
+      "{meal.name}:{number}"
+    }
   }
 
-  @sent.push(Sent { at: @broker.now, address, is_food, parent })
-  @broker.ask("jakarta", "{verb} {when} {if is_food { "food" } else { "chat" }} {@sent.size}")
+  verb = parent.map(id => "REPLY {id}") else "POST"
+  line = "{verb} {when} {if is_food { "food" } else { "chat" }} {@sent.size + 1}"
+  if parent is some(id) and @sent[id - 1].sender != sender and not @arrived.has((sender, id)) {
+    expect @broker.ask(@homes[sender].name(), line) fails :parent
+    return
+  }
+
+  @broker.ask(@homes[sender].name(), line)
+  @sent.push(post)
 }
 
 fn World.play(edit self, step: Step) {
   match step {
-    :start(home, is_late) => {
-      @said[Int(home)].first = if is_late { 9 } else { 8 }
-      @set(home, "START 2027-02-0{@said[Int(home)].first} 30")
+    :start(seat, is_late, is_short) => {
+      first = @first_fast + Int(is_late)
+      @homes[seat].first = first
+      @homes[seat].length = if is_short { 29 } else { 30 }
+      @set(seat, "START {date_word(first)} {@homes[seat].length}")
     }
-    :supply(home, day, sunset) => {
-      @said[Int(home)].sunsets[day] = sunset
-      @set(home, "DAY 2027-02-{day.zero_pad(2)} 04:00 05:00 {sunset}:00 {home.offset_word}")
+    :supply(seat, weekday, edition) => {
+      day = @day(weekday)
+      @homes[seat].rows[day] = edition
+      @set(seat, "DAY {date_word(day)} {@homes[seat].row_words(day)}")
     }
-    :drop(home, day) => {
-      _ = @said[Int(home)].sunsets.swap_remove(day)
-      @set(home, "DROP 2027-02-{day.zero_pad(2)}")
+    :drop(seat, weekday) => {
+      day = @day(weekday)
+      _ = @homes[seat].rows.swap_remove(day)
+      @set(seat, "DROP {date_word(day)}")
     }
-    :hold(home, is_on) => {
-      @said[Int(home)].holds = is_on
-      @set(home, if is_on { "HOLD on" } else { "HOLD off" })
+    :hold(seat, is_on) => {
+      @homes[seat].holds = is_on
+      @set(seat, if is_on { "HOLD on" } else { "HOLD off" })
     }
-    :post(address, is_food) => @send(none, address, is_food)
-    :reply(back, address, is_food) => if back < @sent.size {
-      @send(@sent.size - back, address, is_food)
+    :post(seat, address, is_food) => @send(seat, none, address, is_food)
+    :reply(seat, back, address, is_food) => if back < @sent.size {
+      @send(seat, @sent.size - back, address, is_food)
     }
-    :pass(hours) => @broker.run_until(@broker.now + 1h * hours)
+    :pass(hours) => @run_until(@now() + hours * hour)
+    :reach(seat, event, minutes) => {
+      var day = @now() / whole_day - 1
+      while @homes[seat].minute(day, event) + minutes <= @now() { day += 1 }
+
+      @run_until(@homes[seat].minute(day, event) + minutes)
+    }
     :outage(hours) => {
       @told.retain((_, words) => words.starts_with("waiting"))
       @broker.now += 1h * hours
-      @broker.run_until(@broker.now)
+      @run_until(@now())
     }
   }
 
   @check()
 }
 
+fn World.run_until(edit self, minute: Int) { @broker.run_until(moment(minute)) }
+
 fn World.check(edit self) {
-  for home in Home.all {
-    known = @arrived.count(key => key.0 == home)
-    for text in @broker.inbox(home.login())[known..] {
+  for seat in 0..family_size {
+    known = @arrived.count(key => key.0 == seat)
+    for text in @broker.inbox(@homes[seat].name())[known..] {
       id = text.to_int() else panic("a post's text is its id")
-      @check_arrival(home, id)
-      @arrived.push((home, id))
+      @check_arrival(seat, id)
+      @arrived.push((seat, id))
     }
   }
 
   for id in 1..=@sent.size {
-    lines = @broker.ask("jakarta", "WHEN {id}")
-    for home in Home.all {
-      words = lines[Int(home)].trim_prefix("COPY {id} {home.name} ")
-      expect words.starts_with("released") == @arrived.has((home, id))
+    lines = @broker.ask(@homes[@sent[id - 1].sender].name(), "WHEN {id}")
+    for seat in 0..family_size {
+      words = lines[seat].trim_prefix("COPY {id} {@homes[seat].name()} ")
+      expect words.starts_with("released") == @arrived.has((seat, id))
 
       // Nothing is overdue, and a time that was given still stands.
       if words.strip_prefix("due ") is some(at) {
         expect time.parse(at) is some(due) and due > @broker.now
       }
 
-      if @told.get((home, id)) is some(before) {
+      if @told.get((seat, id)) is some(before) {
         expect if before.starts_with("waiting") {
           words.starts_with("waiting")
         } else {
@@ -130,50 +177,64 @@ fn World.check(edit self) {
         }
       }
 
-      @told[(home, id)] = words
+      @told[(seat, id)] = words
     }
   }
 }
 
-fn World.check_arrival(self, home: Home, id: Int) {
+fn World.check_arrival(self, seat: Seat, id: Int) {
   post = @sent[id - 1]
-  said = @said[Int(home)]
-  at = @broker.state.released.get((home.login(), PostId(id)))?.at else panic("it's in the inbox")
+  home = @homes[seat]
+  release = @broker.state.released.get((home.name(), PostId(id))) else panic("it's in the inbox")
+  at = release.at.seconds() / 60
 
-  expect not @arrived.has((home, id))
-  if post.parent is some(parent) { expect @arrived.has((home, parent)) }
+  expect not @arrived.has((seat, id))
+  if post.parent is some(parent) { expect @arrived.has((seat, parent)) }
 
-  match post.address {
-    :now => {}
-    :on_day(index, meal) => expect @meal(home, said.first + index, meal) is some(due) and due <= at
-    :next(meal) => {
-      // The day of sending has to be known, and the one after it if that day's moment had passed.
-      var day = said.first
-      while home.moment(day, 24) <= post.at { day += 1 }
-
-      if @meal(home, day, meal) is some(todays) and todays < post.at { day += 1 }
-      expect @meal(home, day, meal) is some(due) and due <= at
+  // The day that a greeting is really for has to have been supplied.
+  if post.meal is some(meal) {
+    days = home.ramadan()
+    meant = if post.day_number is some(number) {
+      days.get(number - 1)
+    } else {
+      days.first_where(day => home.minute(day, meal.event) >= post.at)
     }
+
+    expect meant is some(day) and home.rows.has(day) and home.minute(day, meal.event) <= at
   }
 
   // They really do fast on the days that they haven't supplied.
-  if post.is_food and said.holds {
-    for day in said.first..said.first + 30 {
-      expect not (home.moment(day, 5) <= at < home.moment(day, said.sunsets.get(day) else 19))
+  if post.is_food and home.holds {
+    expect home.first is not none
+    for day in home.ramadan() {
+      expect not (home.minute(day, :dawn) <= at < home.minute(day, :sunset))
     }
   }
 }
 
+// How a household begins the week. It has supplied every day but `gap`.
+data Outset { is_short: Bool, gap: Weekday? }
+
 // A generated list is usually too short for two posts to be held at once.
-test "the rules hold, whatever the family does" (steps: [Step; 40]) {
-  var world = World {}
-  for home in Home.all {
-    world.play(:start(home, false))
-    world.play(:hold(home, true))
-    for day in [8, 9, 11] { world.play(:supply(home, day, 18)) }
+test "the rules hold, whatever the family does" (
+  year: Year,
+  week: Week,
+  city: City,
+  outsets: [Outset; family_size],
+  has_latecomer: Bool,
+  steps: [Step; 40],
+) {
+  set_time_limit(120s)
+  var world = World(year, week, city)
+  for seat, outset in outsets {
+    if seat > 0 or not has_latecomer { world.play(:start(seat, false, outset.is_short)) }
+    world.play(:hold(seat, true))
+    for weekday in 0..=4 {
+      if outset.gap != weekday { world.play(:supply(seat, weekday, :printed)) }
+    }
   }
 
   for step in steps { world.play(step) }
 
-  for _ in 0..4 { world.play(:pass(14)) }
+  for _ in 0..8 { world.play(:pass(14)) }
 }
