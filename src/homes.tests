@@ -71,10 +71,25 @@ pub fn Home.row_words(self, day: Int) -> Text {
   "{times.join(" ")} {if @offset(day) < 0 { "-" } else { "+" }}{clock_word(@offset(day).abs())}"
 }
 
+// What TIMETABLE should say.
+pub fn Home.listing(self) -> List<Text> {
+  var lines = List<Text>()
+  for index, day in @ramadan() {
+    row = if @rows.has(day) { @row_words(day) } else { "missing" }
+    lines.push("DAY {index + 1} {date_word(day)} {row}")
+  }
+
+  lines + ["OK hold {if @holds { "on" } else { "off" }}"]
+}
+
 fn clock_word(minutes: Int) -> Text {
   "{(minutes / hour).zero_pad(2)}:{(minutes % hour).zero_pad(2)}"
 }
 
 pub fn date_word(day: Int) -> Text { "{time.Date.from_day_number(day)}" }
+
+pub fn utc_word(minute: Int) -> Text {
+  "{date_word(minute / whole_day)}T{clock_word(minute % whole_day)}:00Z"
+}
 
 pub fn moment(minute: Int) -> Moment { Moment.from_seconds(minute * 60) }

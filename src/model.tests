@@ -1,8 +1,9 @@
 // Plays random weeks of family life, and checks the rules in NOTES.md against plain records of what
-// each household said.
+// each household said. It also compares the broker with a plain version of it.
 import time
 import ./harness { Broker }
-import ./homes { City, Edition, Event, Home, date_word, hour, moment, whole_day }
+import ./homes { City, Edition, Event, Home, date_word, hour, moment, utc_word, whole_day }
+import ./plain { Mailbox, Meal, Sent }
 import ./posts { PostId }
 
 const family_size = 3
@@ -26,11 +27,6 @@ type Small = Int where 0 <= it <= 3
 type Hours = Int where 1 <= it <= 14
 type Nudge = Int where -1 <= it <= 1
 
-table Meal | event: Event {
-  suhoor   | :suhoor
-  sunset   | :sunset
-}
-
 type Address = now | next(Meal) | on_day(Small, Meal)
 
 type Step =
@@ -44,13 +40,12 @@ type Step =
   | reach(Seat, Event, minutes: Nudge)
   | outage(Hours)
 
-data Sent { sender: Seat, at: Int, meal: Meal?, day_number: Int?, is_food: Bool, parent: Int? }
-
 data World {
   broker: Broker,
   first_fast: Int,
   week: Week,
   homes: List<Home>,
+  mailboxes: List<Mailbox> = List.filled(family_size, Mailbox()),
   sent: List<Sent> = [],
   arrived: List<(Int, Int)> = [],
   told: Map<(Int, Int), Text> = Map(),  // what the sender last heard of each held copy
@@ -74,6 +69,10 @@ fn World.day(self, weekday: Weekday) -> Int { @first_fast + @week.skipped + week
 fn World.set(edit self, seat: Seat, line: Str) {
   expect @broker.ask(@homes[seat].name(), line) == ["OK"]
   @told.retain((key, _) => key.0 != seat)
+  @run_plain_until(@now())
+  for home in @homes {
+    expect @broker.ask(home.name(), "TIMETABLE") == home.listing()
+  }
 }
 
 fn World.send(edit self, sender: Seat, parent: Int?, address: Address, is_food: Bool) {
@@ -99,8 +98,11 @@ fn World.send(edit self, sender: Seat, parent: Int?, address: Address, is_food: 
     return
   }
 
-  @broker.ask(@homes[sender].name(), line)
+  reply = @broker.ask(@homes[sender].name(), line)
   @sent.push(post)
+  expect reply == @broker.ask(@homes[sender].name(), "WHEN {@sent.size}")
+  for edit mailbox in @mailboxes { mailbox.add(post) }
+  @run_plain_until(@now())
 }
 
 fn World.play(edit self, step: Step) {
@@ -144,9 +146,45 @@ fn World.play(edit self, step: Step) {
   }
 
   @check()
+  @compare_with_plain()
 }
 
-fn World.run_until(edit self, minute: Int) { @broker.run_until(moment(minute)) }
+fn World.run_until(edit self, minute: Int) {
+  @run_plain_until(minute)
+  @broker.run_until(moment(minute))
+}
+
+fn World.run_plain_until(edit self, minute: Int) {
+  now = @now()
+  for seat in 0..family_size { @mailboxes[seat].run(@homes[seat], now, minute) }
+}
+
+fn World.compare_with_plain(edit self) {
+  var replies = List.filled(@sent.size, List<Text>())
+  for seat in 0..family_size {
+    home = @homes[seat]
+    mailbox = @mailboxes[seat]
+    expect @broker.inbox(home.name()) == mailbox.inbox.map(id => "{id}")
+
+    needs = mailbox.needs(home).map((need, count) => "NEED {need} {count}")
+    expect @broker.ask(home.name(), "NEEDS") == needs + ["OK"]
+
+    for index, outcome in mailbox.outcomes(home, @now()) {
+      words = match outcome {
+        :at(minute) if minute <= @now() => "released {utc_word(minute)}"
+        :at(minute) => "due {utc_word(minute)}"
+        :waiting(need) => "waiting {need}"
+      }
+
+      replies[index].push("COPY {index + 1} {home.name()} {words}")
+    }
+  }
+
+  for index, lines in replies {
+    sender = @homes[@sent[index].sender].name()
+    expect @broker.ask(sender, "WHEN {index + 1}") == lines + ["OK {index + 1}"]
+  }
+}
 
 fn World.check(edit self) {
   for seat in 0..family_size {

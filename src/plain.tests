@@ -1,0 +1,125 @@
+// A slow, plain version of what the broker does for one reader, written from NOTES.md. It has no
+// alarms, and learns when a copy is due by letting time run.
+import ./homes { Event, Home, date_word, hour, whole_day }
+
+pub table Meal | event: Event {
+  suhoor       | :suhoor
+  sunset       | :sunset
+}
+
+// An ordinary post has no `meal`, and a greeting for the next one has no `day_number`.
+pub data Sent { sender: Int, at: Int, meal: Meal?, day_number: Int?, is_food: Bool, parent: Int? }
+
+pub type Answer = at(Int) | waiting(Text)
+
+data Copied { post: Sent, since: Int, released: Int? = none }
+
+// Post 1's copy is the first in `copies`. `inbox` has the ids of those that were released.
+pub type Mailbox { copies: List<Copied> = [], pub readonly inbox: List<Int> = [] }
+
+pub fn Mailbox.new() -> Mailbox { Mailbox {} }
+
+pub fn Mailbox.add(edit self, post: Sent) { @copies.push(Copied { post, since: post.at }) }
+
+// Releases each copy that falls due between these two minutes.
+pub fn Mailbox.run(edit self, home: Home, from: Int, until: Int) {
+  var now = from
+  while now <= until {
+    var next = until + 1
+    for index in 0..@copies.size {
+      held = @copies[index]
+      if held.released is not none or due(home, held.post, held.since) is :waiting(_) { continue }
+      if held.post.parent is some(parent) and not @inbox.has(parent) { continue }
+
+      match due(home, held.post, now) {
+        :waiting(_) => @copies[index].since = now
+        :at(later) if later > now => next = min(next, later)
+        :at(_) => {
+          @copies[index].released = now
+          @inbox.push(index + 1)
+        }
+      }
+    }
+
+    now = next
+  }
+}
+
+// What will have become of each copy in a year, if the reader changes nothing.
+pub fn Mailbox.outcomes(take self, home: Home, now: Int) -> List<Answer> {
+  @run(home, now, now + 365 * whole_day)
+
+  var answers = List<Answer>()
+  for each_copy in @copies {
+    answers.push(
+      if each_copy.released is some(at) {
+        :at(at)
+      } else if each_copy.post.parent is some(parent) and not @inbox.has(parent) {
+        answers[parent - 1]
+      } else {
+        due(home, each_copy.post, each_copy.since)
+      }
+    )
+  }
+
+  answers
+}
+
+pub fn Mailbox.needs(self, home: Home) -> Map<Text, Int> {
+  var counts = Map<Text, Int>()
+  for held in @copies {
+    if held.released is none and due(home, held.post, held.since) is :waiting(need) {
+      counts.increment(need)
+    }
+  }
+
+  counts
+}
+
+fn due(home: Home, post: Sent, from: Int) -> Answer {
+  is_held_food = post.is_food and home.holds
+  if post.meal is none and not is_held_food { return :at(from) }
+
+  days = home.ramadan()
+  last = days.last() else return :waiting("start")
+  var at = from
+  if post.meal is some(meal) {
+    meant = if post.day_number is some(number) {
+      if post.at < end_of(last) { days.get(number - 1) } else { none }
+    } else {
+      days.first_where(day => not has_gone_by(home, day, meal, post.at))
+    }
+
+    day = meant else return :waiting("next-ramadan")
+    if not home.rows.has(day) { return :waiting("day:{date_word(day)}") }
+    at = max(at, home.minute(day, meal.event))
+  }
+
+  if not is_held_food { return :at(at) }
+
+  supplied = days.filter(day => home.rows.has(day))
+  for day in supplied {
+    if at >= home.minute(day, :dawn) { at = max(at, home.minute(day, :sunset)) }
+  }
+
+  for day in days {
+    if home.rows.has(day) or has_gone_by(home, day, :sunset, at) { continue }
+    is_ahead = at < day * whole_day - 14 * hour
+      or supplied.any(earlier => earlier < day and at < home.minute(earlier, :midnight) + whole_day)
+    if not is_ahead { return :waiting("day:{date_word(day)}") }
+  }
+
+  :at(at)
+}
+
+fn has_gone_by(home: Home, day: Int, meal: Meal, now: Int) -> Bool {
+  if home.rows.has(day) { return home.minute(day, meal.event) < now }
+
+  sign: Event = if meal is :sunset { :suhoor } else { :midnight }
+  now >= end_of(day)
+    or home.ramadan()
+      .any(later => later > day and home.rows.has(later) and home.minute(later, sign) <= now)
+}
+
+// Noon of the next date at -12:00.
+fn end_of(day: Int) -> Int { (day + 1) * whole_day + 12 * hour + 12 * hour }
