@@ -1,5 +1,5 @@
 import time
-import ./harness { Broker }
+import ./harness { Broker, with_timetables }
 
 test "moving the start date renumbers the days, and leaves each date's times alone" {
   var broker = Broker {}
@@ -39,4 +39,32 @@ test "a household's quota of posts is its own, and comes back after a day" {
   broker.now += 24h
   broker.ask("london", "POST now chat again")
   expect broker.inbox("london")[5_000..] == ["mine", "again"]
+}
+
+// Returns all that London is told, refusals included, while a greeting with this text is held.
+fn told_to_london(held_text: Str) -> List<Text> {
+  var broker = with_timetables(), told = List<Text>()
+  for when in ["sunset", "sunset:3"] { broker.ask("jakarta", "POST {when} chat {held_text}") }
+
+  for line in [
+    "NEEDS",
+    "TIMETABLE",
+    "WHEN 1",
+    "REPLY 1 now chat what",
+    "POST now chat hi",
+    "WHEN 3",
+    "HOLD on",
+  ] {
+    told += broker.ask("london", line) catch refusal { ["{refusal}"] }
+  }
+
+  for number in 1..=broker.state.inbox_size("london") {
+    told.push(queries.message(broker.state, "london", number))
+  }
+
+  told
+}
+
+test "nothing that a reader is told depends on the text of a post that's still held" {
+  expect told_to_london("We're engaged!") == told_to_london("No news")
 }

@@ -55,6 +55,19 @@ test "a released greeting isn't released again when its sunset is moved later" {
   broker.expect_at("02-09 17:05", "london", [])
 }
 
+test "a greeting for day 30 of 29 waits for a longer month, or for next year's" {
+  (start, due) = each(("2027-01-10", "02-08 17:03"), ("2027-12-01", "12-30 16:00"))
+  var broker = with_timetables()
+  broker.ask("london", "START 2027-01-10 29")
+  broker.ask("london", "DAY 2027-12-30 05:40 06:20 16:00 +00:00")
+  expect broker.ask("jakarta", "POST sunset:30 chat last")[1]
+    == "COPY 1 london waiting next-ramadan"
+  broker.ask("jakarta", "REPLY 1 now chat eid")
+
+  broker.ask("london", "START {start} 30")
+  broker.expect_at(due, "london", ["last", "eid"])
+}
+
 test "a backlog is released in batches, in order" {
   var broker = with_timetables()
   for text in ["a", "b", "c"] { broker.ask("jakarta", "POST sunset chat {text}") }

@@ -29,6 +29,19 @@ test "a reply's time takes in the whole thread above it" {
   expect broker.ask("london", "WHEN 3")[0] == "COPY 3 jakarta waiting day:2027-02-09"
 }
 
+test "a sender is warned that a food reply will run into a missing day" {
+  var broker = with_timetables()
+  broker.ask("london", "HOLD on")
+  broker.ask("london", "DAY 2027-02-09 00:50 01:30 00:04+1 +00:00")
+  broker.ask("jakarta", "POST sunset:2 chat iftar")
+  warning = "COPY 2 london waiting day:2027-02-10"
+  expect broker.ask("jakarta", "REPLY 1 now food kolak")[1] == warning
+
+  broker.run_until(utc("06-01 12:00"))
+  expect broker.inbox("london") == ["iftar"]
+  expect broker.ask("jakarta", "WHEN 2")[1] == warning
+}
+
 test "only its sender can ask about a post" {
   var broker = with_timetables()
   broker.ask("london", "POST sunset chat surprise")

@@ -1,4 +1,5 @@
 // These tests run the real main on a simulated network, disk and clock.
+import sim
 import tasks
 import server/scenarios {
   checkpoint, close, move_clock, power_loss, send_sigterm, set_disk_fault, start, wait, write_bytes,
@@ -198,5 +199,46 @@ test "a clock that's set back doesn't bring a sunset's greeting twice" {
     set_clock("02-08 17:02")
     wait(2m)
     expect receive("london") == ""
+  })
+}
+
+test "a message says what it answers, and which moment it was addressed to" {
+  with_broker(() => {
+    connect_with_timetables()
+    set_clock("02-08 17:00")
+    _ = send("jakarta", "POST sunset food iftar\nREPLY 1 suhoor:1 chat wake up")
+    set_clock("02-08 17:03")
+    expect receive("london").lines() == [
+      "MSG 1 1 jakarta 2027-02-08T17:00:00Z - sunset food iftar",
+      "MSG 2 2 jakarta 2027-02-08T17:00:00Z re:1 suhoor:1 chat wake up",
+    ]
+  })
+}
+
+test "a post that's released partway through a reader's line doesn't damage that line" {
+  with_broker(() => {
+    for name in ["london", "jakarta"] { _ = send(name, hello(name)) }
+    _ = write_bytes("london", "POST now chat sal", 1s)
+    _ = send("jakarta", "POST now chat first")
+    expect last_words(send("london", "am")) == ["first", "salam"]
+  })
+}
+
+test "a sunset, a reply and the end of a hold all at once still bring each post once, in order" {
+  with_broker(() => {
+    connect_with_timetables()
+    _ = send("tablet", hello("london"))
+    set_clock("02-08 17:02")
+    _ = send("london", "HOLD on")
+    _ = send("jakarta", "POST now food kolak")
+    wait(utc("02-08 17:03") - Moment.from_ms(checkpoint().at) - 1ms)
+
+    requests = [("tablet", "HOLD off"), ("jakarta", "REPLY 1 now chat yum")]
+    _ = simulate(only: [], () => tasks.map(requests, ((name, line)) => {
+      wait(1ms * Sim.below(3))
+      send(name, line)
+    }))
+
+    expect last_words(receive("london")) == ["kolak", "yum"]
   })
 }

@@ -45,3 +45,20 @@ test "a numbered day is counted from the household's own start" {
   expect month.on_day(30, :sunset, utc("02-08 09:00")) == :waiting(:next_ramadan)
   expect month.on_day(1, :sunset, utc("12-31 09:00")) == :waiting(:next_ramadan)
 }
+
+test "a numbered greeting is this year's until the last date is over everywhere" {
+  month = jakarta([29])
+  expect month.on_day(29, :sunset, utc("03-09 23:59")) == :at(utc("03-08 11:15"))
+  expect month.on_day(29, :sunset, utc("03-10 00:00")) == :waiting(:next_ramadan)
+}
+
+test "with no rows, food waits from when the first date begins anywhere until the last is over" {
+  month = jakarta([])
+  for outside in [utc("02-07 09:59"), utc("03-10 00:00")] {
+    expect month.after_fast(outside) == :at(outside)
+  }
+
+  expect month.after_fast(utc("02-07 10:00")) == :waiting(:day(february(8)))
+  expect month.after_fast(utc("03-09 23:59"))
+    == :waiting(:day(time.Date { year: 2027, month: 3, day: 8 }))
+}
