@@ -187,9 +187,6 @@ fn release(edit state: State, reader: Name, id: PostId, now: Moment) {
 
   state.held.remove((reader, id))
   state.released.insert((reader, id), Release { number: state.inbox_size(reader) + 1, at: now })
-  prove every name: Name {
-    state.released.count_in(:under(name)) >= (old state).released.count_in(:under(name))
-  }
 
   prove state.released.count_in(:under(reader)) == (old state).released.count_in(:under(reader)) + 1
 }

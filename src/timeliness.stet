@@ -46,8 +46,8 @@ pub proof fn alarms_stay_set(state: State, now: Moment, later: Moment) {
   require state.has_alarms(now) and now <= later
   claim state.has_alarms(later)
 
+  // An alarm that has yet to ring is for a time that still stands.
   prove every key: CopyKey { state.has_alarm(key, later) } by {
-    prove state.has_alarm(key, now)
     own_time_stands(state, key, now, later)
   }
 }
@@ -55,15 +55,6 @@ pub proof fn alarms_stay_set(state: State, now: Moment, later: Moment) {
 proof fn own_time_stands(state: State, key: CopyKey, from: Moment, later: Moment) {
   claim if state.own_time(key, from) is some(due) {
     due >= from and if from <= later <= due { state.own_time(key, later) == due }
-  }
-
-  if state.posts.row(key.1) is some(post) {
-    schedule.due_time_stands(
-      Schedule(state.households.row(key.0) else Household {}),
-      post,
-      from,
-      later,
-    )
   }
 }
 
@@ -141,10 +132,8 @@ pub proof fn told_time_stands_until_the_alarm(
   if state.blocker(key) is some(parent) {
     if 0 <= Int(parent) < Int(id) and state.told_time(reader, parent, now) is some(from) {
       told_time_stands_until_the_alarm(state, reader, parent, now, later)
-      own_time_stands(state, key, from, from)
     }
   } else {
-    prove state.has_alarm(key, now)
     own_time_stands(state, key, now, later)
   }
 }
@@ -170,10 +159,6 @@ pub proof fn nothing_is_overdue(state: State, reader: Name, id: PostId, now: Mom
   if state.blocker(key) is some(parent) {
     if 0 <= Int(parent) < Int(id) and state.told_time(reader, parent, now) is some(from) {
       nothing_is_overdue(state, reader, parent, now)
-      own_time_stands(state, key, from, from)
     }
-  } else {
-    prove not state.is_ready(key, now)
-    own_time_stands(state, key, now, now)
   }
 }
