@@ -27,8 +27,7 @@ pub fn run(edit state: State, caller: Name, command: Command, family: [Name], no
 
   // These are what `State.rules` needs.
   claim if (old state).is_valid() and (old state).has_alarms(now) { state.has_alarms(now) }
-  claim if (old state).is_valid() { state.keeps_to_schedule(old state, now) }
-  claim state.keeps_releases_of(old state) and state.follows_from(old state, now)
+  claim state.follows_from(old state, now)
 
   match command {
     :set(setting) => {

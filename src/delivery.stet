@@ -15,9 +15,10 @@ const max_batch_size = 1_000
 pub fn publish(edit state: State, sender: Name, draft: Draft, family: [Name], now: Moment) -> PostId
     fails Rejection {
   claim identical(state.households, (old state).households)
-  claim state.keeps_releases_of(old state) and state.follows_from(old state, now)
+  claim state.follows_from(old state, now)
   claim if (old state).is_valid() and (old state).has_alarms(now) { state.has_alarms(now) }
-  claim if (old state).is_valid() { state.keeps_to_schedule(old state, now) }
+
+  // The post is saved as it was written, and each reader has a copy.
   claim if succeeds {
     Int(result) == (old state).posts.size() + 1
       and state.has_published(old state, Post { sender, sent: now, draft }, family)
@@ -43,8 +44,7 @@ pub fn publish(edit state: State, sender: Name, draft: Draft, family: [Name], no
   id = PostId(state.posts.size() + 1)
   state.posts.insert(id, Post { sender, sent: now, draft })
   for done, reader in readers {
-    invariant if (old state).is_valid() { state.keeps_to_schedule(old state, now) }
-    invariant state.keeps_releases_of(old state) and state.follows_from(old state, now)
+    invariant state.follows_from(old state, now)
     invariant if (old state).is_valid() and (old state).has_alarms(now) { state.has_alarms(now) }
     invariant every earlier in readers[..done] { state.has_copy((earlier, id)) }
     invariant if draft is Draft { parent: none, when: :now, topic: :chat, .. } {
@@ -83,15 +83,14 @@ fn add_copy(edit state: State, reader: Name, id: PostId, now: Moment) {
 // newer than its parent, so one pass releases a whole thread.
 pub fn settle(edit state: State, reader: Name, now: Moment, batch_size: Int = max_batch_size) {
   claim identical(state.households, (old state).households)
-  claim state.keeps_releases_of(old state) and state.follows_from(old state, now)
+  claim state.follows_from(old state, now)
 
+  // It sets this reader's alarm afresh, and disturbs nobody else's.
   claim if (old state).is_valid() {
     every key: CopyKey {
       if key.0 == reader or (old state).has_alarm(key, now) { state.has_alarm(key, now) }
     }
   }
-
-  claim if (old state).is_valid() { state.keeps_to_schedule(old state, now) }
 
   // It releases all that's due, or else a whole batch.
   claim if (old state).is_valid() {
@@ -113,7 +112,6 @@ pub fn settle(edit state: State, reader: Name, now: Moment, batch_size: Int = ma
   }
 
   for done, (_, id) in keys {
-    invariant if (old state).is_valid() { state.keeps_to_schedule(old state, now) }
     invariant every key: CopyKey {
       if state.held.has(key) { (old state).held.has(key) }
     }
@@ -128,7 +126,7 @@ pub fn settle(edit state: State, reader: Name, now: Moment, batch_size: Int = ma
       }
     }
 
-    invariant state.keeps_releases_of(old state) and state.follows_from(old state, now)
+    invariant state.follows_from(old state, now)
 
     if state.inbox_size(reader) - size_before >= batch_size {
       return ring_by(edit state, reader, now + 1ms)  // An alarm that has rung needs a new time.
@@ -145,7 +143,7 @@ pub fn settle(edit state: State, reader: Name, now: Moment, batch_size: Int = ma
 fn offer(edit state: State, reader: Name, schedule: Schedule, id: PostId, now: Moment) -> Moment? {
   proved require schedule == state.schedule(reader)
 
-  claim state.keeps_releases_of(old state) and state.follows_from(old state, now)
+  claim state.follows_from(old state, now)
 
   // It's released if it's due, and only then. If it's due later, that's the time that is returned.
   spec key = (reader, id)

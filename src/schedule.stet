@@ -107,3 +107,11 @@ pub proof fn due_time_stands(schedule: Schedule, post: Post, from: Moment, later
     schedule.due(post, later) == :at(due)
   }
 }
+
+// The hold puts food off, be it a greeting or not, only to the end of the fast that it's due in.
+pub proof fn hold_adds_only_the_fast(month: Month, post: Post, from: Moment) {
+  require post.draft.topic is :food
+  claim if (Schedule { month, holds_food: false }).due(post, from) is :at(unheld) {
+    (Schedule { month, holds_food: true }).due(post, from) == month.after_fast(unheld)
+  }
+}

@@ -2,7 +2,7 @@
 part of state
 
 // Posts are numbered from 1, and a reply is newer than its parent.
-pub spec fn State.has_posts_in_order(self) -> Bool {
+spec fn State.has_posts_in_order(self) -> Bool {
   every id: PostId {
     if @posts.row(id) is some(post) {
       1 <= Int(id) <= @posts.count_in(:all)
@@ -30,24 +30,34 @@ pub spec fn State.is_valid(self) -> Bool {
 
 pub proof fn new_state_is_valid() { claim State {}.is_valid() }
 
-pub spec fn State.keeps_releases_of(self, earlier: State) -> Bool {
+spec fn State.keeps_releases_of(self, earlier: State) -> Bool {
   every key: CopyKey {
     if earlier.released.row(key) is some(release) { @released.row(key) == release }
   }
 }
 
-// Whether the data is still valid, no copy has been lost, and each one that has been released was
-// due and came after its parent.
+// Each step of a change keeps this true, so that the whole change meets `State.rules`.
 pub spec fn State.follows_from(self, earlier: State, now: Moment) -> Bool {
   none_is_lost = every key: CopyKey {
     if earlier.has_copy(key) { @has_copy(key) }
   }
 
   releases_were_fair = every key: CopyKey {
-    if @released.has(key) and not earlier.released.has(key) {
-      @posts.has(key.1) and @is_due(key, now) and @follows_its_parent(key)
+    if @released.row(key) is some(release) and not earlier.released.has(key) {
+      release.at == now and @posts.has(key.1) and @is_due(key, now) and @follows_its_parent(key)
     }
   }
 
-  if earlier.is_valid() { @is_valid() and none_is_lost and releases_were_fair }
+  waits_began_now = every key: CopyKey {
+    if @held.row(key) is some(held) and earlier.held.row(key) != held { held.since == now }
+  }
+
+  @keeps_releases_of(earlier)
+    and if earlier.is_valid() {
+      @is_valid()
+        and none_is_lost
+        and releases_were_fair
+        and waits_began_now
+        and @keeps_to_schedule(earlier, now)
+    }
 }
