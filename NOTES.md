@@ -4,6 +4,7 @@
 - **What becomes of a greeting that a reader's Ramadan has no moment left for,** because their last sunset has passed, or it names day 30 and they fast 29? It waits for their next Ramadan, and so do the replies to it. The sender is told so. Sending it at once would give it a time that isn't in their timetable.
 - **What if a greeting names a day whose moment has already passed for one reader?** They get it at once, late, unless their Ramadan is over.
 - **Does "exactly once" reach across connections?** Only the client knows what it read before its line dropped, so it says so when it signs in. Two devices of one household each get every post.
+- **What if a missing day runs into the supplied days around it?** The broker takes it that the day's dawn is after the midnight that ends an earlier supplied day, that its suhoor is before a later one's date begins, and that its sunset is before that one's suhoor. A household that flies far east and hasn't supplied the new day could be sent food in the first hours of its fast. Ruling that out would hold food from the evening before every missing day.
 
 ## What must always hold
 1. A greeting reaches me at my own sunset or predawn meal, and never earlier.
@@ -18,6 +19,7 @@
 - A sender's own household is a reader too, by its own timetable.
 - A fast includes the moment of dawn and not that of sunset. Nobody fasts outside their Ramadan.
 - A greeting for the next sunset or suhoor that's sent before a reader's Ramadan comes on their day 1.
+- For a greeting that names a day, a reader's Ramadan is over once its last date is over everywhere, at noon of the next date at -12:00. Until then it goes at once, even after their last sunset.
 - A household has one Ramadan at a time. `START` replaces it, and held posts follow the new one. Until next year's is given, food isn't held in it.
 - With the hold on and no start date, all food posts wait.
 - A missing day may be under way from the midnight that ends a supplied day before it, until the suhoor of a supplied day after it. With no such neighbors, that's from when its date begins at +14:00 until noon of the next date at -12:00.

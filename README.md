@@ -54,19 +54,37 @@ A released post goes into its reader's inbox, and is sent to each of their conne
     MSG number id sender TIME-SENT -|re:id when topic text
 
 ## What's proved
-Given the days of a reader's Ramadan, and whether they hold food:
-- Each day has the times in its own date's row, converted exactly from local time, or has none.
-- A greeting for a numbered day is never due before that day's moment, and has no time while that day is missing. With the day supplied, it's due right then, unless it's held food, or that's already past. One for the next sunset or suhoor is never due before one of the reader's that hadn't passed when it was sent.
-- For a reader who holds food, a food post is never due during a fast in their timetable. If an ordinary one is given a time, that's no later than the end of the fast.
-- A post that's put off until a time is put off to a sunset or a suhoor in the reader's timetable. The timetable never delays an ordinary post that isn't held food.
+**When a copy is due:**
+- A reader's Ramadan has as many days as they said, one for each date from their start. Each day has the times in their own row for that date, converted exactly from local time, or has none.
+- A greeting is for the day that it names, or else for the first whose sunset or suhoor wasn't known to have passed when it was sent. It has no time while that day is missing, and is never due before that day's moment. With the day supplied, it's due right then, unless it's held food, or that's already past.
+- For a reader who holds food, a food post is never due during a fast in their timetable, or while a missing day may be under way. If it's given a time, the hold has put it off only to the end of the fast.
+- Whatever row a missing day turns out to have, held food wasn't due in its fast, and no greeting passed over a moment of it that was still to come. This supposes that the row doesn't run into the supplied days around it (see NOTES.md).
+- A post that's put off until a time is put off to a sunset or a suhoor in the reader's timetable. The timetable never delays an ordinary post that isn't held food, and a post only waits for a start date or a day that really is missing.
 
-And of the saved data:
-- A reply is only released to a reader whose inbox has the post that it answers.
-- A copy is never put in an inbox twice, renumbered or taken back, and a post is never changed.
+**What a request does:**
+- Nobody's request is run until the server library has accepted their token, and then it's run as that token's household.
+- A setting changes just what it names, for the household that sent it. No other request, and no release of held posts, changes a timetable.
+- A post within the quota is accepted, unless it answers one that its sender can't have seen. Each household gets a copy, apart from those with no copy of the post that it answers. A `POST now chat` is released to all of them at once.
 
-These are checked on every change, which isn't saved if one fails: a copy is only released when it's due, a held copy is never dropped, and a reply's number comes after its parent's.
+**Of every change to the saved data:**
+- A copy is only released when it's due, and a reply only after the post that it answers.
+- A held copy is never dropped. A copy is never put in an inbox twice, renumbered or taken back, and a post is never changed.
+- If a sender is told a time, the reader has an alarm that's set for no later, give or take 1 ms. That time stands until the alarm rings, and no change moves it or releases the copy at another time, unless it changes that reader's settings. When the alarm is dealt with, every copy whose time has come is released, or else a full batch is and it's set again for 1 ms later.
 
-The rest is only tested. That includes counting the days from the start date, choosing which sunset is the next, telling whether a missing day could be under way, releasing copies on time, the times that senders are told, sending each inbox entry once on a connection, signing in, and surviving crashes.
+**On a connection:**
+- The `MSG` lines that are handed to it are its own household's inbox entries, in order from the number in its `HELLO`, with no gap or repeat.
+
+### Where the proofs stop
+- The proof of told times supposes that each alarm rings on time and that the clock isn't set back. After an outage, a copy is late, and held food may have another fast to wait out.
+- Those about saved data start from an empty broker, and follow each change. They don't cover files that something else has edited.
+- They take the store's word for what its tables do, and say nothing of a request that panics, which saves nothing. Working out a due time from a timetable is proved to end, and never to panic.
+
+The first two rules about saved data are also checked on every change, which isn't saved if one fails.
+
+### What's only tested
+That covers reading a request's line, wording the replies and the `MSG` lines, `NEEDS` and `TIMETABLE`, ringing the alarms, waking a connection for a new post, keeping a held post's text out of replies, and surviving crashes, full disks and a clock that's set back.
+
+Random weeks also compare the broker with a plain version of it. They have three senders, offsets from -12:00 to +14:00 that include odd ones, times across midnight, outages, and both ends of a month of 29 or 30 days.
 
 ## What it leaves out
 - A post can't be withdrawn, and all posts are kept, on disk and in memory.
