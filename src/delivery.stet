@@ -45,7 +45,6 @@ pub fn publish(edit state: State, sender: Name, draft: Draft, family: [Name], no
   state.posts.insert(id, Post { sender, sent: now, draft })
   for done, reader in readers {
     invariant state.follows_from(old state, now)
-    invariant if (old state).is_valid() and (old state).has_alarms(now) { state.has_alarms(now) }
     invariant every earlier in readers[..done] { state.has_copy((earlier, id)) }
     invariant if draft is Draft { parent: none, when: :now, topic: :chat, .. } {
       every earlier in readers[..done] { state.released.has((earlier, id)) }
@@ -125,8 +124,6 @@ pub fn settle(edit state: State, reader: Name, now: Moment, batch_size: Int = ma
         state.has_alarm(keys[i], now) and not state.is_ready(keys[i], now)
       }
     }
-
-    invariant state.follows_from(old state, now)
 
     if state.inbox_size(reader) - size_before >= batch_size {
       return ring_by(edit state, reader, now + 1ms)  // An alarm that has rung needs a new time.

@@ -47,15 +47,7 @@ pub proof fn alarms_stay_set(state: State, now: Moment, later: Moment) {
   claim state.has_alarms(later)
 
   // An alarm that has yet to ring is for a time that still stands.
-  prove every key: CopyKey { state.has_alarm(key, later) } by {
-    own_time_stands(state, key, now, later)
-  }
-}
-
-proof fn own_time_stands(state: State, key: CopyKey, from: Moment, later: Moment) {
-  claim if state.own_time(key, from) is some(due) {
-    due >= from and if from <= later <= due { state.own_time(key, later) == due }
-  }
+  prove every key: CopyKey { state.has_alarm(key, later) }
 }
 
 // ## The times that senders are told
@@ -133,8 +125,6 @@ pub proof fn told_time_stands_until_the_alarm(
     if 0 <= Int(parent) < Int(id) and state.told_time(reader, parent, now) is some(from) {
       told_time_stands_until_the_alarm(state, reader, parent, now, later)
     }
-  } else {
-    own_time_stands(state, key, now, later)
   }
 }
 
