@@ -59,7 +59,7 @@ A released post goes into its reader's inbox, and is sent to each of their conne
 - A greeting is for the day that it names, or else for the first whose sunset or suhoor wasn't known to have passed when it was sent. It has no time while that day is missing, and is never due before that day's moment. With the day supplied, it's due right then, unless it's held food, or that's already past.
 - For a reader who holds food, a food post is never due during a fast in their timetable, or while a missing day may be under way. If it's given a time, the hold has put it off only to the end of the fast.
 - Whatever row a missing day turns out to have, held food wasn't due in its fast, and no greeting passed over a moment of it that was still to come. This supposes that the row doesn't run into the supplied days around it (see NOTES.md).
-- A post that's put off until a time is put off to a sunset or a suhoor in the reader's timetable. The timetable never delays an ordinary post that isn't held food, and a post only waits for a start date or a day that really is missing.
+- A post that's put off until a time is put off to a sunset or a suhoor in the reader's timetable. The timetable never delays an ordinary post that isn't held food, and a post never waits for a start date or a day that the reader has supplied.
 
 **What a request does:**
 - Nobody's request is run until the server library has accepted their token, and then it's run as that token's household.

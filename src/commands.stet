@@ -21,6 +21,10 @@ pub fn run(edit state: State, caller: Name, command: Command, family: [Name], no
     state.household(caller).differs_by((old state).household(caller), setting)
   }
 
+  claim if command is :post(draft) {
+    succeeds == delivery.is_acceptable(old state, caller, draft, now)
+  }
+
   claim if succeeds and command is :post(draft) {
     state.has_published(old state, Post { sender: caller, sent: now, draft }, family)
   }

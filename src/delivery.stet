@@ -12,6 +12,14 @@ const max_posts_per_day = 5_000
 // A longer backlog is released in several changes, so that other writers don't wait for all of it.
 const max_batch_size = 1_000
 
+// A post within the quota is accepted, unless it answers one that its sender can't have seen.
+pub spec fn is_acceptable(state: State, sender: Name, draft: Draft, now: Moment) -> Bool {
+  state.posts.rows_with(it => it.sent_on, (sender, time.date(now))).size() < 5_000
+    and if draft.parent is some(parent) {
+      state.released.has((sender, parent)) or state.posts.row(parent)?.sender == sender
+    }
+}
+
 pub fn publish(edit state: State, sender: Name, draft: Draft, family: [Name], now: Moment) -> PostId
     fails Rejection {
   claim identical(state.households, (old state).households)
@@ -24,18 +32,7 @@ pub fn publish(edit state: State, sender: Name, draft: Draft, family: [Name], no
       and state.has_published(old state, Post { sender, sent: now, draft }, family)
   }
 
-  // A post within the quota is accepted, unless it answers one that its sender can't have seen.
-  claim succeeds
-    == ((old state).posts.count_by(it => it.sent_on, (sender, time.date(now))) < 5_000
-      and if draft.parent is some(parent) {
-        (old state).released.has((sender, parent))
-          or (old state).posts.row(parent)?.sender == sender
-      })
-
-  // An ordinary post goes out at once.
-  claim if succeeds and draft is Draft { parent: none, when: :now, topic: :chat, .. } {
-    every reader in family { state.released.has((reader, result)) }
-  }
+  claim succeeds == is_acceptable(old state, sender, draft, now)
 
   sent_today = state.posts.count_by(it => it.sent_on, (sender, time.date(now)))
   if sent_today >= max_posts_per_day { fail Rejection.quota }

@@ -6,7 +6,7 @@ import server/saved_state
 import server/store
 import ./household { Household, Name }
 import ./month { Need }
-import ./posts { Post, PostId }
+import ./posts { Draft, Post, PostId }
 import ./schedule { Schedule }
 
 // A copy is one reader's share of a post.
@@ -121,12 +121,17 @@ pub fn State.unmet_need(self, key: CopyKey, schedule: Schedule) -> Need? {
 pub fn State.has_copy(self, key: CopyKey) -> Bool { @held.has(key) or @released.has(key) }
 
 // Whether this is the next post, and each of the family has a copy, unless it answers a post that
-// they have no copy of.
+// they have no copy of. An ordinary post has gone out at once.
 pub spec fn State.has_published(self, earlier: State, post: Post, family: [Name]) -> Bool {
   id = PostId(earlier.posts.size() + 1)
   @posts.row(id) == post and every reader in family {
-    @has_copy((reader, id))
-      or (post.draft.parent is some(parent) and not earlier.has_copy((reader, parent)))
+    match post.draft {
+      Draft { parent: none, when: :now, topic: :chat, .. } => @released.has((reader, id))
+      Draft { parent: some(parent), .. } => if earlier.has_copy((reader, parent)) {
+        @has_copy((reader, id))
+      }
+      else => @has_copy((reader, id))
+    }
   }
 }
 
