@@ -4,7 +4,7 @@ import ./household { Name }
 import ./posts { Draft, Post, PostId }
 import ./rejection { Rejection }
 import ./schedule { Schedule }
-import ./state { Alarm, CopyKey, Held, Release, State }
+import ./state { Alarm, CopyKey, Held, Release, State, new_copy_moves_no_other }
 
 // This keeps one runaway client from quickly filling the broker.
 const max_posts_per_day = 5_000
@@ -47,7 +47,11 @@ pub fn publish(edit state: State, sender: Name, draft: Draft, family: [Name], no
       every earlier in readers[..done] { state.released.has((earlier, id)) }
     }
 
+    spec midway = state
     add_copy(edit state, reader, id, now)
+
+    // Without this step, the proof needs the longer search.
+    proof new_copy_moves_no_other(old state, midway, state, reader, id, now)
   }
 
   id
@@ -63,6 +67,7 @@ fn readers_of(state: State, sender: Name, draft: Draft, family: [Name]) -> List<
 }
 
 fn add_copy(edit state: State, reader: Name, id: PostId, now: Moment) {
+  claim state.differs_only_in(old state, (reader, id))
   claim if (old state).is_valid()
       and Int(id) == state.posts.size()
       and (old state).has_alarms(now) {
@@ -148,12 +153,7 @@ fn offer(edit state: State, reader: Name, schedule: Schedule, id: PostId, now: M
     result is some(due) and due > now and state.own_time(key, now) == due
   }
 
-  claim every other: CopyKey {
-    if other != key {
-      state.held.row(other) == (old state).held.row(other)
-        and state.released.row(other) == (old state).released.row(other)
-    }
-  }
+  claim state.differs_only_in(old state, key)
 
   // A reply is only released to a reader who already has the post that it answers.
   claim if state.released.has((reader, id)) and not (old state).released.has((reader, id)) {

@@ -61,3 +61,32 @@ pub spec fn State.follows_from(self, earlier: State, now: Moment) -> Bool {
         and @keeps_to_schedule(earlier, now)
     }
 }
+
+// Nothing that's done to a copy of a new post affects the copies of earlier ones.
+pub proof fn new_copy_moves_no_other(
+  first: State,
+  midway: State,
+  last: State,
+  reader: Name,
+  id: PostId,
+  now: Moment,
+) {
+  claim if first.is_valid()
+      and midway.keeps_to_schedule(first, now)
+      and first.posts.row(id) is none
+      and last.differs_only_in(midway, (reader, id)) {
+    last.keeps_to_schedule(first, now)
+  }
+}
+
+// Whether nothing has changed but this copy and the alarms.
+pub spec fn State.differs_only_in(self, earlier: State, key: CopyKey) -> Bool {
+  identical(@households, earlier.households)
+    and identical(@posts, earlier.posts)
+    and every other: CopyKey {
+      if other != key {
+        @held.row(other) == earlier.held.row(other)
+          and @released.row(other) == earlier.released.row(other)
+      }
+    }
+}
