@@ -59,6 +59,15 @@ test "a line that isn't a command, or is too long, closes the connection" {
   })
 }
 
+test "binary junk closes the connection too, so the lines after it aren't run" {
+  with_broker(() => {
+    _ = send("london", hello("london"))
+    junk: [u8] = [0xff, 0xfe]
+    reply = write_bytes("london", concat([junk, "\nHOLD on\n"]), 1s)
+    expect reply.bytes().utf8_lossy() == "ERR unknown that isn't a command\n" and reply.is_closed()
+  })
+}
+
 test "a shutdown doesn't wait for an idle reader" {
   with_broker(() => {
     _ = send("london", hello("london"))
