@@ -10,6 +10,25 @@ test "no line panics the parser" (line: List<u8>, words: List<Text>) {
   }
 }
 
+const verbs: List<Text> = [
+  "START", "DAY", "DROP", "HOLD", "POST", "REPLY", "TIMETABLE", "NEEDS", "WHEN",
+]
+
+// That's the refusal that closes a connection.
+test "a line is unknown just when it doesn't begin with a command, whatever its bytes" (
+  rest: List<u8>,
+) {
+  line = concat([each("", "EAT ", "POST now chat ", "HOLD "), rest])
+  is_unknown = {
+    _ = parse(line)
+    false
+  } catch reason {
+    reason is :unknown
+  }
+
+  expect is_unknown == not verbs.any(verb => line.words().first() == verb.bytes)
+}
+
 expect parse("DAY 2049-06-21 23:50-1 01:10 00:04+1 -03:30")
   is :command(:set(:day(_, Row { suhoor: -10, dawn: 70, sunset: 1444, offset: -210 })))
 
