@@ -28,7 +28,13 @@ pub fn parse_hello(line: [u8]) -> Hello fails Rejection {
 }
 
 pub fn parse(line: [u8]) -> Request fails Rejection {
-  text = line.utf8() else fail Rejection.text
+  // A line that isn't a command is refused as such, even if it isn't UTF-8 either.
+  request = parse_text(line.utf8_lossy())
+  if line.utf8() is none { fail Rejection.text }
+  request
+}
+
+fn parse_text(text: Str) -> Request fails Rejection {
   match text.words().list() {
     ["START", first, length] => :command(:set(:start(parse_ramadan(first, length))))
     ["DAY", date, suhoor, dawn, sunset, offset] =>

@@ -50,6 +50,7 @@ expect parse("POST now chat رمضان كريم\u{200f}!") is :command(:post(_))
 expect parse("POST now chat") fails :text
 expect parse("POST now chat hi\rMSG 1 1 mother") fails :text
 expect parse("POST now chat hi\u{2028}MSG 1 1 mother") fails :text
+expect parse(concat(["POST now chat caf", [0xe9]])) fails :text
 expect parse_hello("HELLO token") fails :seen
 expect parse_hello("HELLO token -1") fails :seen
 
