@@ -55,3 +55,22 @@ test "a reader is told what their posts are waiting for" {
 
   expect broker.ask("jakarta", "NEEDS") == ["NEED day:2027-02-11 2", "NEED next-ramadan 1", "OK"]
 }
+
+test "a reader is told of the day that a reply will need, before its turn comes" {
+  var broker = with_timetables()
+  broker.ask("london", "HOLD on")
+  broker.ask("london", "DAY 2027-02-09 00:50 01:30 00:04+1 +00:00")
+  broker.ask("jakarta", "POST sunset:2 chat iftar")
+  expect broker.ask("jakarta", "REPLY 1 now food kolak")[1]
+    == "COPY 2 london waiting day:2027-02-10"
+  expect broker.ask("london", "NEEDS") == ["NEED day:2027-02-10 1", "OK"]
+}
+
+test "the replies behind a waiting post are counted as waiting too" {
+  var broker = with_timetables()
+  for line in ["POST sunset:3 chat iftar", "REPLY 1 now chat and", "REPLY 2 now chat more"] {
+    broker.ask("jakarta", line)
+  }
+
+  expect broker.ask("london", "NEEDS") == ["NEED day:2027-02-10 3", "OK"]
+}
