@@ -166,9 +166,7 @@ fn World.compare_with_plain(edit self) {
     mailbox = @mailboxes[seat]
     expect @broker.inbox(home.name()) == mailbox.inbox.map(id => "{id}")
 
-    needs = mailbox.needs(home).map((need, count) => "NEED {need} {count}")
-    expect @broker.ask(home.name(), "NEEDS") == needs + ["OK"]
-
+    var needs = Map<Text, Int>()
     for index, outcome in mailbox.outcomes(home, @now()) {
       words = match outcome {
         :at(minute) if minute <= @now() => "released {utc_word(minute)}"
@@ -177,7 +175,12 @@ fn World.compare_with_plain(edit self) {
       }
 
       replies[index].push("COPY {index + 1} {home.name()} {words}")
+      if outcome is :waiting(need) { needs.increment(need) }
     }
+
+    // A reader is asked for just what their senders are told that they're waiting for.
+    expect @broker.ask(home.name(), "NEEDS")
+      == needs.map((need, count) => "NEED {need} {count}") + ["OK"]
   }
 
   for index, lines in replies {

@@ -65,17 +65,6 @@ pub fn Mailbox.outcomes(take self, home: Home, now: Int) -> List<Answer> {
   answers
 }
 
-pub fn Mailbox.needs(self, home: Home) -> Map<Text, Int> {
-  var counts = Map<Text, Int>()
-  for held in @copies {
-    if held.released is none and due(home, held.post, held.since) is :waiting(need) {
-      counts.increment(need)
-    }
-  }
-
-  counts
-}
-
 fn due(home: Home, post: Sent, from: Int) -> Answer {
   is_held_food = post.is_food and home.holds
   if post.meal is none and not is_held_food { return :at(from) }
