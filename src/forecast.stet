@@ -1,8 +1,9 @@
 // Says when a copy will be released, if its reader changes nothing.
 import ./household { Name }
-import ./month { Need }
+import ./month { Due, Need }
 import ./posts { PostId }
-import ./state { State }
+import ./schedule { Schedule }
+import ./state { CopyKey, State }
 
 pub type Status = released(Moment) | due(Moment) | waiting(Need)
 
@@ -40,14 +41,19 @@ pub fn status(state: State, reader: Name, id: PostId, now: Moment) -> Status? {
       }
     }
 
-    if state.unmet_need((reader, link), schedule) is some(need) { return :waiting(need) }
-    match schedule.due(state.post(link), due) {
+    match due_in_turn(state, (reader, link), schedule, due) {
       :at(moment) => due = moment
       :waiting(need) => return :waiting(need)
     }
   }
 
   :due(due)
+}
+
+// When a held copy is due, if nothing ahead of it holds it up past `turn`.
+fn due_in_turn(state: State, key: CopyKey, schedule: Schedule, turn: Moment) -> Due {
+  if state.unmet_need(key, schedule) is some(need) { return :waiting(need) }
+  schedule.due(state.post(key.1), turn)
 }
 
 // Returns a held post, then the held post that it answers, and so on.
@@ -64,11 +70,20 @@ fn held_thread(state: State, reader: Name, id: PostId) -> List<PostId> {
 }
 
 // Returns what a reader's held copies are waiting for them to supply, and how many wait for each.
-pub fn needs(state: State, reader: Name) -> Map<Need, Int> {
+// It agrees with `status`, but goes through a thread only once. A reply is newer than its parent.
+pub fn needs(state: State, reader: Name, now: Moment) -> Map<Need, Int> {
   schedule = state.schedule(reader)
-  var counts = Map<Need, Int>()
-  for key in state.held.all().under(reader).keys() {
-    if state.unmet_need(key, schedule) is some(need) { counts.increment(need) }
+  var dues = Map<PostId, Due>(), counts = Map<Need, Int>()
+  for (_, id) in state.held.all().under(reader).keys() {
+    ahead: Due = if state.awaited_parent(reader, id) is some(parent) {
+      dues.get(parent) else panic("a reader has a copy of the post that their reply answers")
+    } else {
+      :at(now)
+    }
+
+    due = if ahead is :at(turn) { due_in_turn(state, (reader, id), schedule, turn) } else { ahead }
+    if due is :waiting(need) { counts.increment(need) }
+    dues[id] = due
   }
 
   counts

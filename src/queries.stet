@@ -12,7 +12,7 @@ pub fn run(state: State, caller: Name, query: Query, family: [Name], now: Moment
     fails Rejection {
   match query {
     :timetable => list_timetable(state.household(caller))
-    :needs => list_needs(state, caller)
+    :needs => list_needs(state, caller, now)
     :when(id) => {
       if state.posts.get(id)?.sender != caller { fail Rejection.sender }
       list_copies(state, id, family, now)
@@ -44,9 +44,9 @@ pub fn list_copies(state: State, id: PostId, family: [Name], now: Moment) -> Tex
   reply + "OK {id}\n"
 }
 
-fn list_needs(state: State, reader: Name) -> Text {
-  lines =
-    forecast.needs(state, reader).map((need, count) => "NEED {wording.need_word(need)} {count}\n")
+fn list_needs(state: State, reader: Name, now: Moment) -> Text {
+  needs = forecast.needs(state, reader, now)
+  lines = needs.map((need, count) => "NEED {wording.need_word(need)} {count}\n")
   lines.join("") + "OK\n"
 }
 
