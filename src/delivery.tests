@@ -184,6 +184,21 @@ test "a reply waits for its own moment too, whichever is later" {
   broker.expect_at("02-09 17:05", "london", ["later"])
 }
 
+test "a food reply doesn't wait for a missing day that was over before its turn came" {
+  is_held_from_the_start = each(true, false)
+  var broker = with_timetables()
+  broker.ask("london", "DAY 2027-03-06 04:10 04:50 17:50 +00:00")
+  if is_held_from_the_start { broker.ask("london", "HOLD on") }
+  broker.ask("jakarta", "POST sunset:27 chat qadr")
+  broker.run_until(utc("02-12 12:00"))  // London never supplies this date.
+  broker.ask("jakarta", "REPLY 1 now food kolak")
+
+  broker.run_until(utc("03-01 12:00"))
+  broker.ask("london", "HOLD on")
+  expect broker.ask("jakarta", "WHEN 2")[1] == "COPY 2 london due 2027-03-06T17:50:00Z"
+  broker.expect_at("03-06 17:50", "london", ["qadr", "kolak"])
+}
+
 test "a reply doesn't overtake a post whose alarm is late" {
   var broker = with_london_holding("02-08 12:00")
   broker.ask("jakarta", "POST now food kolak")
