@@ -3,7 +3,7 @@
 import time
 import ./harness { Broker }
 import ./homes { City, Edition, Event, Home, date_word, hour, moment, utc_word, whole_day }
-import ./plain { Mailbox, Meal, Sent }
+import ./plain { Mailbox, Meal, Sent, has_gone_by }
 import ./posts { PostId }
 
 const family_size = 3
@@ -219,8 +219,18 @@ fn World.check(edit self) {
       }
 
       @told[(seat, id)] = words
+      if words.strip_prefix("waiting day:") is some(date) { @check_wait(seat, id, date) }
     }
   }
+}
+
+// Unless a reply is addressed to a day, it doesn't wait for one that's over before its turn comes.
+fn World.check_wait(self, seat: Seat, id: Int, date: Str) {
+  Sent { meal: none, parent: some(parent), .. } = @sent[id - 1] else return
+  parent_words = @told.get((seat, parent)) else panic("it was checked first")
+  turn = time.parse(parent_words.cut(' ').1 else "") else return  // The parent is waiting too.
+  day = (time.Date.parse(date) else panic("it's a date")).day_number()
+  expect not has_gone_by(@homes[seat], day, :sunset, turn.seconds() / 60)
 }
 
 fn World.check_arrival(self, seat: Seat, id: Int) {

@@ -101,7 +101,7 @@ fn due(home: Home, post: Sent, from: Int) -> Answer {
   :at(at)
 }
 
-fn has_gone_by(home: Home, day: Int, meal: Meal, now: Int) -> Bool {
+pub fn has_gone_by(home: Home, day: Int, meal: Meal, now: Int) -> Bool {
   if home.rows.has(day) { return home.minute(day, meal.event) < now }
 
   sign: Event = if meal is :sunset { :suhoor } else { :midnight }
