@@ -23,7 +23,7 @@
 - A household has one Ramadan at a time. `START` replaces it, and held posts follow the new one. Until next year's is given, food isn't held in it.
 - With the hold on and no start date, all food posts wait.
 - A missing day may be under way from the midnight that ends a supplied day before it, until the suhoor of a supplied day after it. With no such neighbors, that's from when its date begins at +14:00 until noon of the next date at -12:00.
-- A food post that meets a missing day waits until that day is supplied, the start date moves past it or the hold is turned off, even once the day is over.
+- A food post that meets a missing day waits until that day is supplied, the start date moves past it or the hold is turned off, even once the day is over. A reply can only meet one from when its reader has the post that it answers.
 - A greeting about food has to wait for both its moment and the hold.
 - What fell due while the broker was down is released when it starts, but food still waits out any fast.
 - Posts that are released together come in the order that they were sent. Only a post's replies wait behind it.

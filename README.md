@@ -68,6 +68,7 @@ A released post goes into its reader's inbox, and is sent to each of their conne
 
 **Of every change to the saved data:**
 - A copy is only released when it's due, and a reply only after the post that it answers.
+- A reply doesn't begin to wait for a missing day until its reader has the post that it answers.
 - A held copy is never dropped. A copy is never put in an inbox twice, renumbered or taken back, and a post is never changed.
 - If a sender is told a time, the reader has an alarm that's set for no later, give or take 1 ms. That time stands until the alarm rings, and no change moves it or releases the copy at another time, unless it changes that reader's settings. When the alarm is dealt with, every copy whose time has come is released, or else a full batch is and it's set again for 1 ms later.
 
@@ -79,7 +80,7 @@ A released post goes into its reader's inbox, and is sent to each of their conne
 - Those about saved data start from an empty broker, and follow each change. They don't cover files that something else has edited.
 - They take the store's word for what its tables do, and say nothing of a request that panics, which saves nothing. Working out a due time from a timetable is proved to end, and never to panic.
 
-The first two rules about saved data are also checked on every change, which isn't saved if one fails.
+The first and third rules about saved data are also checked on every change, which isn't saved if one fails.
 
 ### What's only tested
 That covers reading a request's line, wording the replies and the `MSG` lines, `NEEDS` and `TIMETABLE`, ringing the alarms, waking a connection for a new post, keeping a held post's text out of replies, and surviving crashes, full disks and a clock that's set back.

@@ -74,7 +74,7 @@ fn add_copy(edit state: State, reader: Name, id: PostId, now: Moment) {
     state.has_alarms(now)
   }
 
-  state.held.insert((reader, id), Held { since: now })
+  state.held.insert((reader, id), Held { since: none })
   due = offer(edit state, reader, state.schedule(reader), id, now) else return
   ring_by(edit state, reader, due)
 }

@@ -12,14 +12,14 @@ pub data Sent { sender: Int, at: Int, meal: Meal?, day_number: Int?, is_food: Bo
 
 pub type Answer = at(Int) | waiting(Text)
 
-data Copied { post: Sent, since: Int, released: Int? = none }
+data Copied { post: Sent, since: Int? = none, released: Int? = none }
 
 // Post 1's copy is the first in `copies`. `inbox` has the ids of those that were released.
 pub type Mailbox { copies: List<Copied> = [], pub readonly inbox: List<Int> = [] }
 
 pub fn Mailbox.new() -> Mailbox { Mailbox {} }
 
-pub fn Mailbox.add(edit self, post: Sent) { @copies.push(Copied { post, since: post.at }) }
+pub fn Mailbox.add(edit self, post: Sent) { @copies.push(Copied { post }) }
 
 // Releases each copy that falls due between these two minutes.
 pub fn Mailbox.run(edit self, home: Home, from: Int, until: Int) {
@@ -28,7 +28,8 @@ pub fn Mailbox.run(edit self, home: Home, from: Int, until: Int) {
     var next = until + 1
     for index in 0..@copies.size {
       held = @copies[index]
-      if held.released is not none or due(home, held.post, held.since) is :waiting(_) { continue }
+      if held.released is not none { continue }
+      if held.since is some(since) and due(home, held.post, since) is :waiting(_) { continue }
       if held.post.parent is some(parent) and not @inbox.has(parent) { continue }
 
       match due(home, held.post, now) {
@@ -57,7 +58,7 @@ pub fn Mailbox.outcomes(take self, home: Home, now: Int) -> List<Answer> {
       } else if each_copy.post.parent is some(parent) and not @inbox.has(parent) {
         answers[parent - 1]
       } else {
-        due(home, each_copy.post, each_copy.since)
+        due(home, each_copy.post, each_copy.since else panic("it has had its turn"))
       }
     )
   }

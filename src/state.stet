@@ -23,9 +23,9 @@ pub ReleaseIndexes is store.Indexes<CopyKey, Release> {
 }
 
 // A held copy doesn't store when it's due, which would go stale when a timetable changed. `since`
-// is when it was sent, or when it last ran into a missing day. It stays held for as long as the
-// timetable has no answer for that time, so the mere passing of a missing day releases nothing.
-pub data Held { since: Moment }
+// is when the timetable last had no answer for it in its turn, if ever. It stays held for as long
+// as there's none for that time, so the mere passing of a missing day releases nothing.
+pub data Held { since: Moment? }
 
 // When to look at a reader's held copies again. None of them is due any earlier.
 pub data Alarm { at: Moment }
@@ -88,6 +88,9 @@ pub State is saved_state.Stored {
       proved require if before.is_valid() { all_are_due }
       proved require if before.is_valid() { replies_follow }
 
+      // A reply doesn't begin to wait for a missing day until its reader has the post it answers.
+      proved require if before.is_valid() { after.waits_began_in_turn(before, tx.now) }
+
       // No change leaves a copy that has a due time without an alarm.
       proved require if before.is_valid() and before.has_alarms(tx.now) { after.has_alarms(tx.now) }
 
@@ -115,7 +118,7 @@ pub fn State.schedule(self, reader: Name) -> Schedule {
 // Returns what a held copy is already waiting for its reader to supply.
 pub fn State.unmet_need(self, key: CopyKey, schedule: Schedule) -> Need? {
   held = @held.get(key) else panic("the copy is held")
-  if schedule.due(@post(key.1), held.since) is :waiting(need) { need } else { none }
+  if schedule.due(@post(key.1), try held.since) is :waiting(need) { need } else { none }
 }
 
 pub fn State.has_copy(self, key: CopyKey) -> Bool { @held.has(key) or @released.has(key) }

@@ -9,7 +9,7 @@ spec fn due_time(reader: Household?, post: Post, from: Moment) -> Moment? {
 pub spec fn State.is_timed(self, key: CopyKey) -> Bool {
   @held.row(key) is some(held)
     and @posts.row(key.1) is some(post)
-    and due_time(@households.row(key.0), post, held.since) is not none
+    and if held.since is some(since) { due_time(@households.row(key.0), post, since) is not none }
 }
 
 // When a held copy is due, from `from` on, leaving aside any post that it answers.

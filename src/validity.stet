@@ -36,6 +36,20 @@ spec fn State.keeps_releases_of(self, earlier: State) -> Bool {
   }
 }
 
+// A copy only begins to wait on its reader's timetable when nothing else is ahead of it, and then
+// from that time. So no day before a reply's turn can hold it up.
+pub spec fn State.waits_began_in_turn(self, earlier: State, now: Moment) -> Bool {
+  every key: CopyKey {
+    if @held.row(key) is some(held) and earlier.held.row(key) != held {
+      if held.since is some(since) {
+        since == now and @blocker(key) is none
+      } else {
+        earlier.held.row(key) is none
+      }
+    }
+  }
+}
+
 // Each step of a change keeps this true, so that the whole change meets `State.rules`.
 pub spec fn State.follows_from(self, earlier: State, now: Moment) -> Bool {
   none_is_lost = every key: CopyKey {
@@ -48,16 +62,12 @@ pub spec fn State.follows_from(self, earlier: State, now: Moment) -> Bool {
     }
   }
 
-  waits_began_now = every key: CopyKey {
-    if @held.row(key) is some(held) and earlier.held.row(key) != held { held.since == now }
-  }
-
   @keeps_releases_of(earlier)
     and if earlier.is_valid() {
       @is_valid()
         and none_is_lost
         and releases_were_fair
-        and waits_began_now
+        and @waits_began_in_turn(earlier, now)
         and @keeps_to_schedule(earlier, now)
     }
 }
