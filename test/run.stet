@@ -144,5 +144,11 @@ fn check_full(port: net.Port, family_size: Size, name_size: Size, text_size: Siz
 fn main() {
   port = settings.port("PORT") else panic("PORT isn't set")
   check_kill(port)
+
+  // The memory may go on text or on copies, which may be spread over few readers or many.
   check_full(port, family_size: 12, name_size: 8, text_size: 2_000)
+  check_full(port, family_size: 1, name_size: 64, text_size: 8_000)
+  check_full(port, family_size: 4, name_size: 64, text_size: 1_000)
+  check_full(port, family_size: 40, name_size: 2, text_size: 1)
+  check_full(port, family_size: 40, name_size: 64, text_size: 1)
 }
