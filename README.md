@@ -64,7 +64,7 @@ A released post goes into its reader's inbox, and is sent to each of their conne
 **What a request does:**
 - Nobody's request is run until the server library has accepted their token, and then it's run as that token's household.
 - A setting changes just what it names, for the household that sent it. No other request, and no release of held posts, changes a timetable.
-- A post within the quota is accepted, unless it answers one that its sender can't have seen. Each household gets a copy, apart from those with no copy of the post that it answers. A `POST now chat` is released to all of them at once.
+- While the broker has room, a post within the quota is accepted, unless it answers one that its sender can't have seen. Each household gets a copy, apart from those with no copy of the post that it answers. A `POST now chat` is released to all of them at once.
 
 **Of every change to the saved data:**
 - A copy is only released when it's due, and a reply only after the post that it answers.
@@ -83,10 +83,10 @@ A released post goes into its reader's inbox, and is sent to each of their conne
 The first and third rules about saved data are also checked on every change, which isn't saved if one fails.
 
 ### What's only tested
-That covers reading a request's line, wording the replies and the `MSG` lines, `NEEDS` and `TIMETABLE`, ringing the alarms, waking a connection for a new post, keeping a held post's text out of replies, and surviving crashes, full disks and a clock that's set back.
+That covers reading a request's line, wording the replies and the `MSG` lines, `NEEDS` and `TIMETABLE`, ringing the alarms, waking a connection for a new post, keeping a held post's text out of replies, keeping enough memory to release what's held, and surviving crashes, full disks and a clock that's set back.
 
 Random weeks also compare the broker with a plain version of it. They have three senders, offsets from -12:00 to +14:00 that include odd ones, times across midnight, outages, and both ends of a month of 29 or 30 days.
 
 ## What it leaves out
-- A post can't be withdrawn, and all posts are kept, on disk and in memory.
+- A post can't be withdrawn, and all posts are kept, on disk and in memory. Near its memory limit (`STET_MEMORY`, or else the machine's), the broker answers new posts with `ERR full`, and keeps the rest of its room for releasing those that it holds.
 - If a `POST` gets `ERR unsure` or no reply, it may have been saved, and sending it again makes a second post.

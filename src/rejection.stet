@@ -16,6 +16,7 @@ pub table Rejection | advice: Str {
   parent            | "you can only answer a post that you wrote or have been sent"
   sender            | "you haven't sent a post with that id"
   quota             | "you have posted too much today"
+  full              | "the broker needs more memory before it can take another post"
   long              | "that line is too long"
   busy              | "try again later"
   unsaved           | "the broker couldn't save that, and nothing has changed"

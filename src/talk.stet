@@ -14,6 +14,11 @@ import ./state { database }
 
 const max_line_size = 8_192
 
+// Releasing takes memory: some for a batch, and some for each held copy. These are above the most
+// that was measured, which was 3 MB and 170 bytes, with the longest names.
+const memory_per_batch = 4 << 20
+const memory_per_held_copy = 400
+
 pub const options: listener.Options = listener.Options {
   request_read_timeout: 60s,
   shutdown_timeout: 4s,
@@ -123,10 +128,17 @@ fn respond(caller: Name, line: [u8], family: [Name]) -> Text {
 
   match protocol.parse(line) {
     :query(query) => queries.run(database.state(), caller, query, family, Clock.now())
+    :command(:post(_)) if not has_room_for_posts() => fail Rejection.full
     :command(command) => database.change(rules.no_caller(), (state, tx) => {
       commands.run(edit state, caller, command, family, tx.now)
     })
   }
+}
+
+// Posts are refused while there's still room to release those that have been accepted.
+fn has_room_for_posts() -> Bool {
+  held_count = database.state().held.size()
+  config.has_memory_for_growth(memory_per_batch + held_count * memory_per_held_copy)
 }
 
 fn refusal(reason: Rejection) -> Text { "ERR {reason.name} {reason.advice}\n" }

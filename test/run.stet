@@ -107,7 +107,7 @@ fn post_until_full(port: net.Port, family: [Text], text_size: Size) -> Int {
     var sender = Client(port, name, 0)
     for _ in 0..post_count {
       sender.send("POST now food {"x".repeat(text_size)}")
-      if sender.next_line().starts_with("ERR") { return accepted }
+      if sender.next_line().starts_with("ERR full") { return accepted }
       accepted += 1
       for _ in family[1..] { sender.read("COPY {accepted} ") }
 
