@@ -62,14 +62,15 @@ A released post goes into its reader's inbox, and is sent to each of their conne
 - A post that's put off until a time is put off to a sunset or a suhoor in the reader's timetable. The timetable never delays an ordinary post that isn't held food, and a post never waits for a start date or a day that the reader has supplied.
 
 **What a request does:**
-- Nobody's request is run until the server library has accepted their token, and then it's run as that token's household.
+- Nobody's request is run until the server library has accepted their token, and then it's run as that token's household. What's run is the request that was parsed from the line just read, for all the households that the broker started with.
 - A setting changes just what it names, for the household that sent it. No other request, and no release of held posts, changes a timetable.
-- While the broker has room, a post within the quota is accepted, unless it answers one that its sender can't have seen. Each household gets a copy, apart from those with no copy of the post that it answers. A `POST now chat` is released to all of them at once.
+- Unless the broker is out of room, a post within the quota is accepted, unless it answers one that its sender can't have seen. Each household gets a copy, apart from those with no copy of the post that it answers. A `POST now chat` is released to all of them at once.
+- A sender is never told that a copy is waiting for a start date or a day that its reader has supplied.
 
 **Of every change to the saved data:**
 - A copy is only released when it's due, and a reply only after the post that it answers.
-- A reply doesn't begin to wait for a missing day until its reader has the post that it answers.
 - A held copy is never dropped. A copy is never put in an inbox twice, renumbered or taken back, and a post is never changed.
+- A reply doesn't begin to wait for a missing day until its reader has the post that it answers.
 - If a sender is told a time, the reader has an alarm that's set for no later, give or take 1 ms. That time stands until the alarm rings, and no change moves it or releases the copy at another time, unless it changes that reader's settings. When the alarm is dealt with, every copy whose time has come is released, or else a full batch is and it's set again for 1 ms later.
 
 **On a connection:**
@@ -80,10 +81,10 @@ A released post goes into its reader's inbox, and is sent to each of their conne
 - Those about saved data start from an empty broker, and follow each change. They don't cover files that something else has edited.
 - They take the store's word for what its tables do, and say nothing of a request that panics, which saves nothing. Working out a due time from a timetable is proved to end, and never to panic.
 
-The first and third rules about saved data are also checked on every change, which isn't saved if one fails.
+The first two rules about saved data are also checked on every change, which isn't saved if one fails.
 
 ### What's only tested
-That covers reading a request's line, wording the replies and the `MSG` lines, `NEEDS` and `TIMETABLE`, ringing the alarms, waking a connection for a new post, keeping a held post's text out of replies, keeping enough memory to release what's held, and surviving crashes, full disks and a clock that's set back.
+That covers reading `HOUSEHOLDS` and a request's line, where `HELLO … new` begins, reading the clock for `WHEN`, wording the replies and the `MSG` lines, `NEEDS` and `TIMETABLE`, ringing the alarms, waking a connection for a new post, keeping a held post's text out of replies, judging whether there's room for a post and for releasing what's held, and surviving crashes, full disks and a clock that's set back.
 
 Random weeks also compare the broker with a plain version of it. They have three senders, offsets from -12:00 to +14:00 that include odd ones, times across midnight, outages, and both ends of a month of 29 or 30 days.
 

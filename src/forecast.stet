@@ -20,6 +20,13 @@ pub fn status(state: State, reader: Name, id: PostId, now: Moment) -> Status? {
     }
   }
 
+  // A sender is never told that a reader lacks something that they've supplied.
+  claim if result is some(:waiting(:start)) { state.schedule(reader).month is none }
+  claim if result is some(:waiting(:day(date))) {
+    state.schedule(reader).month is some(month)
+      and any day in month.days { day.date == date and day.times is none }
+  }
+
   if state.released.get((reader, id)) is some(release) { return :released(release.at) }
   if not state.held.has((reader, id)) { return none }
 

@@ -8,7 +8,7 @@ import ./harness { timetables, utc }
 
 with scenarios
 
-const households = "HOUSEHOLDS=jakarta:jakarta-0123456789abcdef,london:london-0123456789abcdef"
+const households = "HOUSEHOLDS=jakarta:jakarta-0123456789abcdef,lagos:lagos-0123456789abcdef,london:london-0123456789abcdef"
 
 fn with_broker(scenario: fn()) {
   scenarios.run(main, settings: ["--listen", "127.0.0.1:8090", households], scenario)
@@ -160,6 +160,21 @@ test "a silent reader is sent a greeting at their own sunset" {
     expect last_words(write_bytes("london", "", 5m).bytes().utf8_lossy()) == ["iftar"]
     expect 0 <= checkpoint().at - utc("02-08 17:03").ms() < 1000
     expect receive("jakarta") == ""
+  })
+}
+
+test "a sender hears of every household's copy, by the clock and timetables as they are now" {
+  with_broker(() => {
+    connect_with_timetables()
+    set_clock("02-08 17:00")
+    _ = send("jakarta", "POST sunset chat iftar")
+    _ = send("jakarta", "DROP 2027-02-09")
+    expect send("jakarta", "WHEN 1").lines() == [
+      "COPY 1 jakarta waiting day:2027-02-09",
+      "COPY 1 lagos waiting start",
+      "COPY 1 london due 2027-02-08T17:03:00Z",
+      "OK 1",
+    ]
   })
 }
 

@@ -36,6 +36,11 @@ pub fn handle_connection(edit connection: listener.Connection, family: Family) {
   // Every request is run as the household that signed in.
   claim before respond(caller, _, _) { last sign_in returned first and caller == first.caller }
 
+  // It's the line that was just read, and is run for the whole family.
+  claim before respond(_, request, names) {
+    last read_line_or_news returned some(latest) and request == latest and names == family.names
+  }
+
   // The connection goes through its own inbox from where it signed in, with no gap or repeat.
   claim before queries.message(_, reader, number) {
     last sign_in returned first
@@ -123,8 +128,20 @@ fn read_line_or_news(edit connection: listener.Connection, session: Session) -> 
 }
 
 fn respond(caller: Name, line: [u8], family: [Name]) -> Text {
-  claim before commands.run(_, name, _, names, _) { name == caller and names == family }
-  claim before queries.run(_, name, _, _, _) { name == caller }
+  // What's carried out is what the line asked for, as this caller and for this family.
+  claim before commands.run(_, name, asked, names, _) {
+    protocol.parse(line) returns request
+      and request == :command(asked)
+      and name == caller
+      and names == family
+  }
+
+  claim before queries.run(_, name, asked, names, _) {
+    protocol.parse(line) returns request
+      and request == :query(asked)
+      and name == caller
+      and names == family
+  }
 
   match protocol.parse(line) {
     :query(query) => queries.run(database.state(), caller, query, family, Clock.now())
