@@ -206,9 +206,26 @@ test "whatever fails, a post reaches everyone or nobody, and a confirmed one is 
     _ = send("sender", hello("london"))
     reply = simulate(() => send("sender", "POST now chat salam"))
 
-    inboxes = ["london", "jakarta"].map(name => last_words(send(name, hello(name))))
+    // The sender may have been cut off while their post was still being saved.
+    inboxes = ["london", "jakarta"].map(name => {
+      first = send(name, hello(name))
+      last_words("{first}\n{receive(name)}")
+    })
+
     expect inboxes[0] == inboxes[1]
     expect inboxes[0] == ["salam"] or (inboxes[0] == [] and not reply.contains("OK 1"))
+  })
+}
+
+test "a reader who signs in while a post is being saved gets it once it's on disk" {
+  with_broker(() => {
+    _ = send("sender", hello("jakarta"))
+    set_disk_fault(:slow(700ms))
+    _ = write_bytes("sender", "POST now chat salam\n", 100ms)
+    close("sender")
+
+    expect send("london", hello("london")) == "OK london 0"
+    expect last_words(receive("london")) == ["salam"]
   })
 }
 
