@@ -3,7 +3,7 @@
 A chat broker for a family that keeps Ramadan in several time zones. Ordinary posts go out at once. A greeting can be addressed to each reader's own sunset or predawn meal (suhoor), and a reader can have food posts held while they fast. Each household supplies its own timetable, and if a day is missing, the posts that need it wait.
 
 ## Running it
-Build it with `stet build`. Give each household a one-word name and a secret token, such as `openssl rand -hex 16` makes:
+Build it with `stet build`. Give each household a one-word name and a secret token with no spaces, such as `openssl rand -hex 16` makes:
 
     export HOUSEHOLDS=london:change-me-0123456789,jakarta:change-me-9876543210
     tmp/main --listen 127.0.0.1:7000 --data data

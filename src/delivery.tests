@@ -152,6 +152,22 @@ test "late food that runs into a missing day waits for that day" {
   expect broker.inbox("london") == ["kolak"]
 }
 
+// These two are open questions in NOTES.md. They show what the broker does today.
+test "food is sent until the midnight before a missing day, even if its dawn turns out sooner" {
+  var broker = with_london_holding("02-09 22:30")
+  broker.ask("jakarta", "POST now food before")
+  broker.ask("london", "DAY 2027-02-10 04:01 04:41 18:14 +07:00")  // Dawn was at 21:41 in UTC.
+  broker.ask("jakarta", "POST now food after")
+  expect broker.inbox("london") == ["before"]
+}
+
+test "food isn't held in a Ramadan whose start date hasn't been given, if last year's has" {
+  var broker = with_london_holding("02-08 12:00")
+  broker.ask("london", "START 2026-02-18 30")
+  broker.ask("jakarta", "POST now food kolak")
+  expect broker.inbox("london") == ["kolak"]
+}
+
 // ## Replies
 
 test "a thread waits behind its held post, while other talk goes on" {
