@@ -114,10 +114,6 @@ pub fn settle(edit state: State, reader: Name, now: Moment, batch_size: Int = ma
 
   for done, (_, id) in keys {
     invariant every key: CopyKey {
-      if state.held.has(key) { (old state).held.has(key) }
-    }
-
-    invariant every key: CopyKey {
       if key.0 != reader and (old state).has_alarm(key, now) { state.has_alarm(key, now) }
     }
 
