@@ -64,13 +64,13 @@ A released post goes into its reader's inbox, and is sent to each of their conne
 **What a request does:**
 - Nobody's request is run until the server library has accepted their token, and then it's run as that token's household. What's run is the request that was parsed from the line just read, for all the households that the broker started with.
 - A setting changes just what it names, for the household that sent it. No other request, and no release of held posts, changes a timetable.
-- Unless the broker is out of room, a post within the quota is accepted, unless it answers one that its sender can't have seen. Each household gets a copy, apart from those with no copy of the post that it answers. A `POST now chat` is released to all of them at once.
+- Once the broker has found room for it, a post within the quota is accepted, unless it answers one that its sender can't have seen. Each household gets a copy, apart from those with no copy of the post that it answers. A `POST now chat` is released to all of them at once.
 - A sender is never told that a copy is waiting for a start date or a day that its reader has supplied.
 
 **Of every change to the saved data:**
 - A copy is only released when it's due, and a reply only after the post that it answers.
 - A held copy is never dropped. A copy is never put in an inbox twice, renumbered or taken back, and a post is never changed.
-- A reply doesn't begin to wait for a missing day until its reader has the post that it answers.
+- A reply is only marked as having met a missing day once its reader has the post that it answers, and from that time.
 - If a sender is told a time, the reader has an alarm that's set for no later, give or take 1 ms. That time stands until the alarm rings, and no change moves it or releases the copy at another time, unless it changes that reader's settings. When the alarm is dealt with, every copy whose time has come is released, or else a full batch is and it's set again for 1 ms later.
 
 **On a connection:**
