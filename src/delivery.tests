@@ -152,7 +152,7 @@ test "late food that runs into a missing day waits for that day" {
   expect broker.inbox("london") == ["kolak"]
 }
 
-// These two are open questions in NOTES.md. They show what the broker does today.
+// This is an open question in NOTES.md. It shows what the broker does today.
 test "food is sent until the midnight before a missing day, even if its dawn turns out sooner" {
   var broker = with_london_holding("02-09 22:30")
   broker.ask("jakarta", "POST now food before")
@@ -161,11 +161,60 @@ test "food is sent until the midnight before a missing day, even if its dawn tur
   expect broker.inbox("london") == ["before"]
 }
 
-test "food isn't held in a Ramadan whose start date hasn't been given, if last year's has" {
-  var broker = with_london_holding("02-08 12:00")
-  broker.ask("london", "START 2026-02-18 30")
-  broker.ask("jakarta", "POST now food kolak")
-  expect broker.inbox("london") == ["kolak"]
+// ## A start date that has lapsed
+
+// London's start date is last year's, which lapses as February 3 begins.
+fn with_old_start(now: Str) -> Broker {
+  var broker = Broker { now: utc(now) }
+  for line in ["START 2026-02-18 30", "DAY 2027-02-08 05:00 05:40 17:03 +00:00", "HOLD on"] {
+    broker.ask("london", line)
+  }
+
+  broker
+}
+
+test "food waits from the moment that a start date lapses, until there's one that hasn't" {
+  var broker = with_old_start("02-03 00:00")
+  broker.now -= 1s
+  expect broker.ask("jakarta", "POST now food Samosas")[1]
+    == "COPY 1 london released 2027-02-02T23:59:59Z"
+  broker.run_until(utc("02-03 00:00"))
+  expect broker.ask("jakarta", "POST now food Samosas")[1] == "COPY 2 london waiting start"
+
+  expect broker.ask("london", "START 2026-02-18 30") == ["OK"]
+  expect broker.ask("london", "TIMETABLE")[0] == "DAY 1 2026-02-18 missing"
+  expect broker.ask("jakarta", "WHEN 2")[1] == "COPY 2 london waiting start"
+
+  broker.run_until(utc("02-03 09:00"))
+  expect broker.inbox("london") == ["Samosas"]
+  broker.ask("london", "START 2027-02-08 30")
+  expect broker.inbox("london") == ["Samosas", "Samosas"]
+}
+
+test "food that waits for a new start date goes at once when the hold is turned off" {
+  var broker = with_old_start("02-08 12:00")
+  broker.ask("jakarta", "POST now food Biryani tonight")
+  expect broker.inbox("london") == []
+
+  broker.ask("london", "HOLD off")
+  expect broker.inbox("london") == ["Biryani tonight"]
+  expect broker.ask("london", "NEEDS") == ["OK"]
+}
+
+test "a copy that met a missing day still waits for it after the lapse, and then only food waits" {
+  var broker = with_old_start("02-08 12:00")
+  broker.now -= 24h * 354  // It's last year's day 2.
+  for line in ["POST now food kolak", "POST sunset:2 food dates", "POST sunset:2 chat iftar"] {
+    broker.ask("jakarta", line)
+  }
+
+  broker.run_until(utc("02-08 12:00"))
+  broker.ask("london", "DAY 2026-02-18 04:40 05:20 17:21 +00:00")
+  expect broker.ask("london", "NEEDS") == ["NEED day:2026-02-19 3", "OK"]
+
+  broker.ask("london", "DAY 2026-02-19 04:38 05:18 17:23 +00:00")
+  expect broker.inbox("london") == ["iftar"]
+  expect broker.ask("london", "NEEDS") == ["NEED start 2", "OK"]
 }
 
 // ## Replies

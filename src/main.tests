@@ -283,3 +283,46 @@ test "a sunset, a reply and the end of a hold all at once still bring each post 
     expect last_words(receive("london")) == ["kolak", "yum"]
   })
 }
+
+test "food and its thread wait for this year's start date, across a restart, and then for sunset" {
+  with_broker(() => {
+    for name in ["london", "jakarta"] { _ = send(name, hello(name)) }
+    for line in ["START 2026-02-18 30", "DAY 2027-02-08 05:00 05:40 17:03 +00:00", "HOLD on"] {
+      expect send("london", line) == "OK"
+    }
+
+    set_clock("02-08 12:00")
+    expect send("jakarta", "POST now food Biryani tonight").lines()[..4] == [
+      "COPY 1 jakarta released 2027-02-08T12:00:00Z",
+      "COPY 1 lagos released 2027-02-08T12:00:00Z",
+      "COPY 1 london waiting start",
+      "OK 1",
+    ]
+    expect send("london", "NEEDS") == "NEED start 1\nOK"
+
+    expect send("jakarta", "REPLY 1 now chat With raita").contains("COPY 2 london waiting start")
+    _ = send("jakarta", "POST now chat Salaam")
+    expect receive("london").starts_with("MSG 1 3 ")
+    expect send("jakarta", "POST sunset food Dates first")
+      .contains("COPY 4 london waiting next-ramadan")
+    needs = "NEED start 2\nNEED next-ramadan 1\nOK"
+    expect send("london", "NEEDS") == needs
+
+    send_sigterm()
+    start([])
+    _ = send("sender", hello("jakarta", "new"))
+    expect send("reader", hello("london", "1")) == "OK london 1"
+    expect send("reader", "NEEDS") == needs
+
+    set_clock("02-08 12:30")
+    expect send("reader", "START 2027-02-08 30") == "OK"
+    for id in [1, 2, 4] {
+      expect send("sender", "WHEN {id}").contains("COPY {id} london due 2027-02-08T17:03:00Z")
+    }
+
+    set_clock("02-08 17:02")
+    messages = write_bytes("reader", "", 5m).bytes().utf8_lossy().lines()
+    expect messages.map(line => copy line.first_bytes(8)) == ["MSG 2 1 ", "MSG 3 2 ", "MSG 4 4 "]
+    expect 0 <= checkpoint().at - utc("02-08 17:03").ms() < 1000
+  })
+}
