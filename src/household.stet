@@ -27,6 +27,11 @@ pub fn Ramadan.dates(self) -> List<time.Date> {
   )
 }
 
+// Whether it's 00:00 UTC on the 350th day after the start date, or later.
+pub spec fn Ramadan.is_lapsed(self, moment: Moment) -> Bool {
+  moment.micros() >= @first.start_of_day().micros() + 350 * 86_400_000_000
+}
+
 // Rows are kept by date and not by day of Ramadan. When the moon is sighted a day later than
 // expected, the start date moves, but each date's sunset stays where it was.
 pub data Household {

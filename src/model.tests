@@ -7,6 +7,7 @@ import ./plain { Mailbox, Meal, Sent, has_gone_by }
 import ./posts { PostId }
 
 const family_size = 3
+const lunar_year = 354
 
 // The later Ramadans end around a leap day and a new year.
 table Year | first_fast: Str {
@@ -75,6 +76,12 @@ fn World.set(edit self, seat: Seat, line: Str) {
   }
 }
 
+fn World.start(edit self, seat: Seat, first: Int, is_short: Bool) {
+  @homes[seat].first = first
+  @homes[seat].length = if is_short { 29 } else { 30 }
+  @set(seat, "START {date_word(first)} {@homes[seat].length}")
+}
+
 fn World.send(edit self, sender: Seat, parent: Int?, address: Address, is_food: Bool) {
   var post = Sent { sender, at: @now(), meal: none, day_number: none, is_food, parent }
   when = match address {
@@ -107,12 +114,7 @@ fn World.send(edit self, sender: Seat, parent: Int?, address: Address, is_food: 
 
 fn World.play(edit self, step: Step) {
   match step {
-    :start(seat, is_late, is_short) => {
-      first = @first_fast + Int(is_late)
-      @homes[seat].first = first
-      @homes[seat].length = if is_short { 29 } else { 30 }
-      @set(seat, "START {date_word(first)} {@homes[seat].length}")
-    }
+    :start(seat, is_late, is_short) => @start(seat, @first_fast + Int(is_late), is_short)
     :supply(seat, weekday, edition) => {
       day = @day(weekday)
       @homes[seat].rows[day] = edition
@@ -254,10 +256,10 @@ fn World.check_arrival(self, seat: Seat, id: Int) {
     expect meant is some(day) and home.rows.has(day) and home.minute(day, meal.event) <= at
   }
 
-  // They really do fast on the days that they haven't supplied.
+  // They really do fast on the days that they haven't supplied, and again twelve moons later.
   if post.is_food and home.holds {
     expect home.first is not none
-    for day in home.ramadan() {
+    for day in home.ramadan().flat_map(day => [day, day + lunar_year]) {
       expect not (home.minute(day, :dawn) <= at < home.minute(day, :sunset))
     }
   }
@@ -286,6 +288,36 @@ test "the rules hold, whatever the family does" (
   }
 
   for step in steps { world.play(step) }
+
+  for _ in 0..8 { world.play(:pass(14)) }
+}
+
+// How many days ago a start date was. It lapses in a few days, or did some time ago.
+type Age = Int where 346 <= it <= 360
+
+// Some households give an old start date, and then life goes on, in which they may put it right.
+data Spell { ages: [Age?; family_size], steps: [Step; 12] }
+
+test "the rules hold in a second year, whoever forgets their start date" (
+  year: Year,
+  city: City,
+  spells: [Spell; 2],
+) {
+  set_time_limit(120s)
+  var world = World(year, :first, city)
+  for seat in 0..family_size {
+    world.play(:start(seat, false, false))
+    world.play(:hold(seat, true))
+    for weekday in 0..=4 { world.play(:supply(seat, weekday, :printed)) }
+  }
+
+  for spell in spells {
+    for seat, age in spell.ages {
+      world.start(seat, world.now() / whole_day - (age else continue), false)
+    }
+
+    for step in spell.steps { world.play(step) }
+  }
 
   for _ in 0..8 { world.play(:pass(14)) }
 }

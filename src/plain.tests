@@ -99,7 +99,7 @@ fn due(home: Home, post: Sent, from: Int) -> Answer {
     if not is_ahead { return :waiting("day:{date_word(day)}") }
   }
 
-  :at(at)
+  if at >= (days[0] + 350) * whole_day { :waiting("start") } else { :at(at) }
 }
 
 pub fn has_gone_by(home: Home, day: Int, meal: Meal, now: Int) -> Bool {

@@ -88,6 +88,9 @@ pub State is saved_state.Stored {
       proved require if before.is_valid() { all_are_due }
       proved require if before.is_valid() { replies_follow }
 
+      // Whatever releases it, held food only goes to a reader whose start date hasn't lapsed.
+      proved require if before.is_valid() { after.held_food_had_a_start(before, tx.now) }
+
       // A reply doesn't begin to wait for a missing day until its reader has the post it answers.
       proved require if before.is_valid() { after.waits_began_in_turn(before, tx.now) }
 

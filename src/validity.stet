@@ -50,6 +50,19 @@ pub spec fn State.waits_began_in_turn(self, earlier: State, now: Moment) -> Bool
   }
 }
 
+// Whether each reader who holds food, and has just been sent some, has a start date that's good.
+spec fn State.held_food_had_a_start(self, earlier: State, now: Moment) -> Bool {
+  every key: CopyKey {
+    if @released.has(key)
+        and not earlier.released.has(key)
+        and @posts.row(key.1)?.draft.topic == :food
+        and @households.row(key.0) is some(reader)
+        and reader.holds_food {
+      reader.ramadan is some(ramadan) and not ramadan.is_lapsed(now)
+    }
+  }
+}
+
 // Each step of a change keeps this true, so that the whole change meets `State.rules`.
 pub spec fn State.follows_from(self, earlier: State, now: Moment) -> Bool {
   none_is_lost = every key: CopyKey {
