@@ -5,7 +5,6 @@
 - **What if a greeting names a day whose moment has already passed for one reader?** They get it at once, late, unless their Ramadan is over.
 - **Does "exactly once" reach across connections?** Only the client knows what it read before its line dropped, so it says so when it signs in. Two devices of one household each get every post.
 - **What if a missing day runs into the supplied days around it?** The broker takes it that the day's dawn is after the midnight that ends an earlier supplied day, that its suhoor is before a later one's date begins, and that its sunset is before that one's suhoor. A household that flies far east and hasn't supplied the new day could be sent food in the first hours of its fast. Ruling that out would hold food from the evening before every missing day, so a household that supplies a day at a time wouldn't get its food at sunset.
-- **Should last year's start date count as none?** It doesn't. A household that leaves the hold on and forgets this year's `START` is sent food while it fasts, even on dates that it has supplied, though with no start date at all its food would wait. The broker could hold food from about 350 days after the last start, but that's a guess at the calendar.
 - **Should a client be able to send a post again safely?** After `ERR unsure` or a dropped line, sending it again may make a second post. To prevent that, `POST` and `REPLY` would need a key that the client chooses.
 - **Should posts ever be removed, or a thread's length be limited?** Neither is. One client at its quota can add 40 MB a day, and a full broker refuses everyone's posts until it's given more memory. A reply or a `WHEN` also takes time for each held post above it and each reader, about 0.1 s for 2,500 posts and 12 readers, and other requests wait meanwhile.
 
@@ -17,6 +16,7 @@
 5. I get each released post exactly once, even if the broker crashes or my connection drops.
 6. The time that a sender is told is when the copy is released, unless its reader changes something.
 7. Only the family can read or post, and only my household can change its timetable.
+8. If my hold is on and my start date has lapsed, no food post is released to me.
 
 ## Other rules
 - A sender's own household is a reader too, by its own timetable.
@@ -24,7 +24,7 @@
 - A greeting for the next sunset or suhoor that's sent before a reader's Ramadan comes on their day 1.
 - For a greeting that names a day, a reader's Ramadan is over once its last date is over everywhere, at noon of the next date at -12:00. Until then it goes at once, even after their last sunset.
 - A household has one Ramadan at a time. `START` replaces it, and held posts follow the new one.
-- With the hold on and no start date, all food posts wait.
+- With the hold on and no start date, all food posts wait. Food that waited for a start date, be it absent or lapsed, is then judged from when it began to wait, so it may need that day's row.
 - A missing day may be under way from the midnight that ends a supplied day before it, until the suhoor of a supplied day after it. With no such neighbors, that's from when its date begins at +14:00 until noon of the next date at -12:00.
 - A food post that meets a missing day waits until that day is supplied, the start date moves past it or the hold is turned off, even once the day is over. A reply can only meet one from when its reader has the post that it answers.
 - A greeting about food has to wait for both its moment and the hold.

@@ -20,8 +20,16 @@ pub fn status(state: State, reader: Name, id: PostId, now: Moment) -> Status? {
     }
   }
 
-  // A sender is never told that a reader lacks something that they've supplied.
-  claim if result is some(:waiting(:start)) { state.schedule(reader).month is none }
+  // A sender is never told that a reader lacks something that they've supplied. A start date stops
+  // counting once food that they hold has met its lapse.
+  claim if result is some(:waiting(:start)) and state.schedule(reader).month is some(month) {
+    state.schedule(reader).holds_food and any food: PostId {
+      state.posts.row(food)?.draft.topic == :food
+        and state.held.row((reader, food)) is some(held)
+        and month.has_lapsed(max(now, held.since else now))
+    }
+  }
+
   claim if result is some(:waiting(:day(date))) {
     state.schedule(reader).month is some(month)
       and any day in month.days { day.date == date and day.times is none }
@@ -40,6 +48,7 @@ pub fn status(state: State, reader: Name, id: PostId, now: Moment) -> Status? {
   }
 
   for index, link in reverse thread {
+    invariant if schedule.month is some(month) and month.has_lapsed(due) { due == now }
     invariant if state.is_valid() {
       if index == thread.size {
         due == now

@@ -62,8 +62,13 @@ pub fn Household.month(self) -> Month? {
     }
   }
 
+  // It lapses when the start date does.
+  claim if result is some(found) and @ramadan is some(said) {
+    every moment: Moment { found.has_lapsed(moment) == said.is_lapsed(moment) }
+  }
+
   ramadan = try @ramadan
-  Month { days: ramadan.dates().map(date => @day(date)) }
+  Month(ramadan.dates().map(date => @day(date)))
 }
 
 fn Household.day(self, date: time.Date) -> Day {

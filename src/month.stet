@@ -58,8 +58,28 @@ fn Day.begun_somewhere(self) -> Moment { @date.start_of_day() - 1m * timetable.e
 // By now, this date's sun has set in every time zone, whatever row is supplied for it.
 fn Day.over_everywhere(self) -> Moment { @date.start_of_day() + 48h }
 
+// When this lapses as a start date. The next Ramadan is near, and only the household can date it.
+fn Day.lapse(self) -> Moment { @date.start_of_day() + 24h * 350 }
+
 // The days of Ramadan, in order.
-pub data Month { days: List<Day> } where not days.is_empty()
+pub type Month { pub readonly days: List<Day> } where not days.is_empty()
+  // So nothing that's put off to one of its moments runs into the lapse.
+  claim ends_before_lapse(@days)
+
+spec fn ends_before_lapse(days: [Day]) -> Bool {
+  every day in days {
+    if day.times is some(times) { max(times.suhoor, times.sunset) < days[0].lapse() }
+  }
+}
+
+pub fn Month.new(take days: List<Day>) -> Month {
+  require not days.is_empty()
+  proved require ends_before_lapse(days)
+
+  Month { days }
+}
+
+pub fn Month.has_lapsed(self, now: Moment) -> Bool { now >= @days[0].lapse() }
 
 // Whether the timetable gives this as the sunset, or the predawn meal, of one of its days.
 pub spec fn Month.lists(self, mark: Mark, moment: Moment) -> Bool {

@@ -51,9 +51,9 @@ pub fn Schedule.due(self, post: Post, from: Moment) -> Due {
     }
   }
 
-  // Held food is never due in a fast, or while a missing day may be under way.
+  // Held food is never due in a fast, while a missing day may be under way, or after the lapse.
   claim if result is :at(due) and @holds_food and post.draft.topic is :food {
-    @month is some(month) and month.may_eat(due)
+    @month is some(month) and month.may_eat(due) and not month.has_lapsed(due)
   }
 
   // Whatever is put off is put off to a time in the reader's own timetable.
@@ -75,11 +75,19 @@ pub fn Schedule.due(self, post: Post, from: Moment) -> Due {
   }
 
   claim if post.draft.when is :now and @month is some(month) and month.may_eat(from) {
-    result == :at(from)
+    if @holds_food and post.draft.topic is :food and month.has_lapsed(from) {
+      result == :waiting(:start)
+    } else {
+      result == :at(from)
+    }
   }
 
-  // A reader is only asked for what they really haven't supplied.
-  claim if result is :waiting(:start) { @month is none }
+  // A reader is only asked for what they really haven't supplied. For held food alone, a start date
+  // that has lapsed doesn't count.
+  claim if result is :waiting(:start) and @month is some(month) {
+    @holds_food and post.draft.topic is :food and month.has_lapsed(from)
+  }
+
   claim if result is :waiting(:day(date)) {
     @month is some(month) and any day in month.days { day.date == date and day.times is none }
   }
@@ -90,7 +98,10 @@ pub fn Schedule.due(self, post: Post, from: Moment) -> Due {
   }
 
   if not (@holds_food and post.draft.topic is :food) { return :at(earliest) }
-  (@month else return :waiting(:start)).after_fast(earliest)
+
+  month = @month else return :waiting(:start)
+  due = month.after_fast(earliest)
+  if due is :at(moment) and month.has_lapsed(moment) { :waiting(:start) } else { due }
 }
 
 fn Schedule.addressed_moment(self, post: Post, from: Moment) -> Due {
@@ -109,9 +120,15 @@ pub proof fn due_time_stands(schedule: Schedule, post: Post, from: Moment, later
 }
 
 // The hold puts food off, be it a greeting or not, only to the end of the fast that it's due in.
+// After the lapse, food that would have had a time waits, and other food waits for what it did.
 pub proof fn hold_adds_only_the_fast(month: Month, post: Post, from: Moment) {
   require post.draft.topic is :food
-  claim if (Schedule { month, holds_food: false }).due(post, from) is :at(unheld) {
-    (Schedule { month, holds_food: true }).due(post, from) == month.after_fast(unheld)
+
+  spec held = (Schedule { month, holds_food: true }).due(post, from)
+  claim match (Schedule { month, holds_food: false }).due(post, from) {
+    :at(unheld) if month.has_lapsed(from) and month.after_fast(unheld) is :at(_) =>
+      held == :waiting(:start)
+    :at(unheld) => held == month.after_fast(unheld)
+    :waiting(need) => held == :waiting(need)
   }
 }
