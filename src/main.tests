@@ -326,3 +326,47 @@ test "food and its thread wait for this year's start date, across a restart, and
     expect 0 <= checkpoint().at - utc("02-08 17:03").ms() < 1000
   })
 }
+
+// ## Tokens
+
+// Starts the broker with this value of HOUSEHOLDS. The scenario gets a checkpoint from before that.
+fn with_households(value: Str, scenario: fn(scenarios.Checkpoint)) {
+  scenarios.run(main, autostart: false, () => {
+    since = checkpoint()
+    start(["--listen", "127.0.0.1:8090", "HOUSEHOLDS={value}"])
+    scenario(since)
+  })
+}
+
+// Expects the broker not to start, and returns what it says.
+fn refusal_of(value: Str) -> Text {
+  var complaint = ""
+  with_households(value, since => {
+    expect since.exit_codes() == [2] and since.output() == ""
+    complaint = since.log_lines().join("\n")
+  })
+
+  complaint
+}
+
+test "the broker doesn't start with a token of several words, and says whose it is" {
+  complaint = refusal_of(
+    each(
+      "london:dates and water at sunset,jakarta:change-me-9876543210",
+      `{"dates and water at sunset":"london"}`,
+    )
+  )
+  expect complaint == "error: HOUSEHOLDS: the token of london has to be one word"
+}
+
+test "nor with a token of over 8,000 bytes" {
+  complaint = refusal_of("london:{"x".repeat(each(8_001, 9_000, 20_000))}")
+  expect complaint == "error: HOUSEHOLDS: the token of london is over 8,000 bytes"
+}
+
+test "the longest token signs in, and so does one in Arabic" {
+  token = each("x".repeat(8_000), copy "تمروماءعندالغروب1234")
+  with_households("london:{token}", _ => {
+    expect send("london", "HELLO {token} 0") == "OK london 0"
+  })
+}
