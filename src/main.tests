@@ -1,4 +1,5 @@
 // These tests run the real main on a simulated network, disk and clock.
+import json
 import sim
 import tasks
 import server/scenarios {
@@ -369,4 +370,66 @@ test "the longest token signs in, and so does one in Arabic" {
   with_households("london:{token}", _ => {
     expect send("london", "HELLO {token} 0") == "OK london 0"
   })
+}
+
+// What a token is made of. HELLO splits its line at a gap.
+table Piece | written: Str | is_gap: Bool {
+  latin     | "dates"      | false
+  arabic    | "تمر"        | false
+  emoji     | "🌙"         | false
+  no_break  | "\u{a0}"     | false
+  colon     | ":"          | false
+  path      | "/"          | false
+  braces    | "\{}"        | false
+  escape    | `\u0020`     | false
+  quoted    | `","`        | false
+  space     | " "          | true
+  tab       | "\t"         | true
+  line_feed | "\n"         | true
+  enter     | "\r"         | true
+  form_feed | "\u{c}"      | true
+}
+
+type Place = Int where 0 <= it <= 2
+type Excess = Int where -2 <= it <= 2
+
+// The token is padded to about the limit if it has an `excess`. It may be London's second.
+test "the broker starts just when every household can sign in with its token" (
+  pieces: [Piece?; 3],
+  excess: Excess?,
+  is_json: Bool,
+  place: Place,
+  owner_is_new: Bool,
+) {
+  set_time_limit(120s)
+  chosen = pieces.filter_map(piece => piece)
+  var token = chosen.map(piece => piece.written).join("")
+  if excess is some(bytes) { token += "x".repeat(8_000 + bytes - token.size) }
+
+  owner = if owner_is_new { "lagos" } else { "london" }
+  var entries: List<(Text, Text)> = [
+    ("jakarta", "change-me-9876543210"),
+    ("london", "change-me-0123456789"),
+  ]
+  entries.insert(place, (owner, token))
+
+  // Only JSON can hold a quote or a comma.
+  value = if is_json or chosen.has(:quoted) {
+    json.pretty(json.encode(Map.of(entries, ((name, secret)) => (secret, name))))
+  } else {
+    entries.map(((name, secret)) => "{name}:{secret}").join(",")
+  }
+
+  if token.is_empty() or chosen.any(piece => piece.is_gap) {
+    expect refusal_of(value) == "error: HOUSEHOLDS: the token of {owner} has to be one word"
+  } else if token.size > 8_000 {
+    expect refusal_of(value) == "error: HOUSEHOLDS: the token of {owner} is over 8,000 bytes"
+  } else {
+    with_households(
+      value,
+      _ => for index, (name, secret) in entries {
+        expect send("client-{index}", "HELLO {secret} new\r") == "OK {name} 0"
+      },
+    )
+  }
 }
