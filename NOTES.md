@@ -17,6 +17,7 @@
 6. The time that a sender is told is when the copy is released, unless its reader changes something.
 7. Only the family can read or post, and only my household can change its timetable.
 8. If my hold is on and my start date has lapsed, no food post is released to me.
+9. If the broker starts, every household can sign in with its token.
 
 ## Other rules
 - A sender's own household is a reader too, by its own timetable.

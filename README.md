@@ -3,10 +3,12 @@
 A chat broker for a family that keeps Ramadan in several time zones. Ordinary posts go out at once. A greeting can be addressed to each reader's own sunset or predawn meal (suhoor), and a reader can have food posts held while they fast. Each household supplies its own timetable, and if a day is missing, the posts that need it wait.
 
 ## Running it
-Build it with `stet build`. Give each household a one-word name and a secret token with no spaces, such as `openssl rand -hex 16` makes:
+Build it with `stet build`. Give each household a one-word name and a secret token, such as `openssl rand -hex 16` makes:
 
     export HOUSEHOLDS=london:change-me-0123456789,jakarta:change-me-9876543210
     tmp/main --listen 127.0.0.1:7000 --data data
+
+A token has to be one word as `HELLO` reads words, so with no space, tab or line break, and at most 8,000 bytes. If one isn't, the broker exits with code 2 before it listens, and says whose it is and what's wrong, without showing it. The same goes if `HOUSEHOLDS` is written as JSON, as in `{"token":"name"}`.
 
 The protocol is plain text, so across the Internet, reach it through a VPN or an SSH or TLS tunnel. Here's London, in `nc 127.0.0.1 7000`, before Ramadan begins. Its own lines are marked `>`.
 
@@ -92,7 +94,7 @@ From then, if your hold is on, food that would otherwise be released waits, what
 The first three rules about saved data are also checked on every change, which isn't saved if one fails.
 
 ### What's only tested
-That covers reading `HOUSEHOLDS` and a request's line, where `HELLO … new` begins, reading the clock for `WHEN`, wording the replies and the `MSG` lines, `NEEDS` and `TIMETABLE`, ringing the alarms, waking a connection for a new post, keeping a held post's text out of replies, judging whether there's room for a post and for releasing what's held, and surviving crashes, full disks and a clock that's set back.
+That covers reading `HOUSEHOLDS`, that every token it accepts can sign in, reading a request's line, where `HELLO … new` begins, reading the clock for `WHEN`, wording the replies and the `MSG` lines, `NEEDS` and `TIMETABLE`, ringing the alarms, waking a connection for a new post, keeping a held post's text out of replies, judging whether there's room for a post and for releasing what's held, and surviving crashes, full disks and a clock that's set back.
 
 Random weeks also compare the broker with a plain version of it. They have three senders, offsets from -12:00 to +14:00 that include odd ones, times across midnight, outages, both ends of a month of 29 or 30 days, and start dates that lapse.
 

@@ -6,12 +6,11 @@ import cli
 import net
 import system
 import tasks
-import server/config
 import server/jobs
 import server/listener
 import server/saved_state
+import ./credentials
 import ./delivery
-import ./household { Name }
 import ./queries
 import ./state { database }
 import ./talk
@@ -26,18 +25,6 @@ claim never uses queries.message except [talk.send_new_messages]
 data Options is cli.Cli {
   listen: net.Address,  // where households connect
   data: cli.File?,      // the folder that holds timetables and posts (data by default)
-}
-
-fn read_family() -> talk.Family {
-  tokens = config.tokens_from_env("HOUSEHOLDS")
-  var names = List<Name>()
-  for text in tokens.names() {
-    name = Name.of(text)
-      else fail config.exit_error(2, "a name in HOUSEHOLDS has to be one word of at most 64 bytes")
-    names.push(name)
-  }
-
-  talk.Family { tokens, names }
 }
 
 fn ring_alarms() {
@@ -66,7 +53,7 @@ fn serve(address: net.Address, family: talk.Family) {
 fn main() {
   system.private_file_modes()  // so that this machine's other users can't read what it saves
   options = cli.read<Options>("after-sunset")
-  family = read_family()
+  family = credentials.read_family()
   data: Path = options.data?.path() else "data"
   with saved_state.Store = database.open_in(data) {
     database.upkeep().run(() => serve(options.listen, family))

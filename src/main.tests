@@ -355,6 +355,7 @@ test "the broker doesn't start with a token of several words, and says whose it 
     each(
       "london:dates and water at sunset,jakarta:change-me-9876543210",
       `{"dates and water at sunset":"london"}`,
+      `{"dates and water at sunset":"london","half-a-pair-\ud800":"jakarta"}`,
     )
   )
   expect complaint == "error: HOUSEHOLDS: the token of london has to be one word"
@@ -363,6 +364,17 @@ test "the broker doesn't start with a token of several words, and says whose it 
 test "nor with a token of over 8,000 bytes" {
   complaint = refusal_of("london:{"x".repeat(each(8_001, 9_000, 20_000))}")
   expect complaint == "error: HOUSEHOLDS: the token of london is over 8,000 bytes"
+}
+
+test "a refusal shows no part of a token, even one that could be taken for a name" {
+  complaint = refusal_of(
+    each(
+      "london:dates, and water: at sunset",
+      `{"london":"dates and water"}`,
+      `{"dates and water":"london"`,
+    )
+  )
+  expect complaint.contains("HOUSEHOLDS") and not complaint.contains("water")
 }
 
 test "the longest token signs in, and so does one in Arabic" {

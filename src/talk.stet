@@ -89,7 +89,7 @@ fn sign_in(socket: net.Conn, line: [u8], family: Family) -> Session fails Reject
 
   hello = protocol.parse_hello(line)
   caller = match auth_throttle.verify_token_text(socket, hello.token, family.tokens) {
-    :valid(name) => Name.of(name) else panic("main has checked every name")
+    :valid(name) => Name.of(name) else panic("every name was checked at startup")
     :invalid => fail Rejection.denied
     :try_later => fail Rejection.busy
   }
