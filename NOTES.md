@@ -1,12 +1,7 @@
 # Notes
 
 ## Open questions
-- **What becomes of a greeting that a reader's Ramadan has no moment left for,** because their last sunset has passed, or it names day 30 and they fast 29? It waits for their next Ramadan, and so do the replies to it. The sender is told so. Sending it at once would give it a time that isn't in their timetable.
-- **What if a greeting names a day whose moment has already passed for one reader?** They get it at once, late, unless their Ramadan is over.
-- **Does "exactly once" reach across connections?** Only the client knows what it read before its line dropped, so it says so when it signs in. Two devices of one household each get every post.
-- **What if a missing day runs into the supplied days around it?** The broker takes it that the day's dawn is after the midnight that ends an earlier supplied day, that its suhoor is before a later one's date begins, and that its sunset is before that one's suhoor. A household that flies far east and hasn't supplied the new day could be sent food in the first hours of its fast. Ruling that out would hold food from the evening before every missing day, so a household that supplies a day at a time wouldn't get its food at sunset.
-- **Should a client be able to send a post again safely?** After `ERR unsure` or a dropped line, sending it again may make a second post. To prevent that, `POST` and `REPLY` would need a key that the client chooses.
-- **Should posts ever be removed, or a thread's length be limited?** Neither is. One client at its quota can add 40 MB a day, and a full broker refuses everyone's posts until it's given more memory. A reply or a `WHEN` also takes time for each held post above it and each reader, about 0.1 s for 2,500 posts and 12 readers, and other requests wait meanwhile.
+None.
 
 ## What must always hold
 1. A greeting reaches me at my own sunset or predawn meal, and never earlier.
@@ -23,14 +18,18 @@
 - A sender's own household is a reader too, by its own timetable.
 - A fast includes the moment of dawn and not that of sunset. Nobody fasts outside their Ramadan.
 - A greeting for the next sunset or suhoor that's sent before a reader's Ramadan comes on their day 1.
+- A greeting that a reader's Ramadan has no moment left for, because their last sunset has passed, or it names day 30 and they fast 29, waits for their next Ramadan. So do the replies to it, and the sender is told so.
+- A greeting that names a day whose moment has passed goes at once, unless the reader's Ramadan is over.
 - For a greeting that names a day, a reader's Ramadan is over once its last date is over everywhere, at noon of the next date at -12:00. Until then it goes at once, even after their last sunset.
 - A household has one Ramadan at a time. `START` replaces it, and held posts follow the new one.
 - With the hold on and no start date, all food posts wait. Food that waited for a start date, be it absent or lapsed, is then judged from when it began to wait, so it may need that day's row.
+- A missing day is taken not to run into the supplied days around it. Its dawn is after the midnight that ends an earlier one, its suhoor is before a later one's date begins, and its sunset is before that one's suhoor.
 - A missing day may be under way from the midnight that ends a supplied day before it, until the suhoor of a supplied day after it. With no such neighbors, that's from when its date begins at +14:00 until noon of the next date at -12:00.
 - A food post that meets a missing day waits until that day is supplied, the start date moves past it or the hold is turned off, even once the day is over. A reply can only meet one from when its reader has the post that it answers.
 - A greeting about food has to wait for both its moment and the hold.
 - What fell due while the broker was down is released when it starts, but food still waits out any fast.
 - Posts that are released together come in the order that they were sent. Only a post's replies wait behind it.
+- Across connections, "exactly once" rests on the number in `HELLO`, since only the client knows what it read. Two devices of one household each get every post.
 - A household can answer only a post that it wrote or has been sent, and can ask `WHEN` only of its own.
 - A household that's added later gets no earlier posts, and no replies to them.
 - A line that isn't a command, a line that's too long and a refused `HELLO` each close the connection. Blank lines are ignored after `HELLO`.

@@ -99,5 +99,7 @@ That covers reading `HOUSEHOLDS`, that every token it accepts can sign in, readi
 Random weeks also compare the broker with a plain version of it. They have three senders, offsets from -12:00 to +14:00 that include odd ones, times across midnight, outages, both ends of a month of 29 or 30 days, and start dates that lapse.
 
 ## What it leaves out
-- A post can't be withdrawn, and all posts are kept, on disk and in memory. Near its memory limit (`STET_MEMORY`, or else the machine's), the broker answers new posts with `ERR full`, and keeps the rest of its room for releasing those that it holds.
+- **If you fly far east, supply the new day first.** The broker takes it that a missing day doesn't run into the supplied days around it. If its dawn comes before the midnight that ends your last supplied day, you could be sent food in the first hours of your fast.
+- A post can't be withdrawn, and all posts are kept, on disk and in memory. One client at its quota can add 40 MB a day. Near its memory limit (`STET_MEMORY`, or else the machine's), the broker answers new posts with `ERR full`, and keeps the rest of its room for releasing those that it holds.
+- A thread has no limit. A reply or a `WHEN` takes time for each held post above it and each reader, about 0.1 s for 2,500 posts and 12 readers, and other requests wait meanwhile.
 - If a `POST` gets `ERR unsure` or no reply, it may have been saved, and sending it again makes a second post.

@@ -152,7 +152,7 @@ test "late food that runs into a missing day waits for that day" {
   expect broker.inbox("london") == ["kolak"]
 }
 
-// This is an open question in NOTES.md. It shows what the broker does today.
+// This is why README.md tells a household that flies far east to supply the new day first.
 test "food is sent until the midnight before a missing day, even if its dawn turns out sooner" {
   var broker = with_london_holding("02-09 22:30")
   broker.ask("jakarta", "POST now food before")
