@@ -314,6 +314,8 @@ test "the rules hold in a second year, whoever forgets their start date" (
   for spell in spells {
     for seat, age in spell.ages {
       world.start(seat, world.now() / whole_day - (age else continue), false)
+      world.check()
+      world.compare_with_plain()
     }
 
     for step in spell.steps { world.play(step) }
