@@ -4,7 +4,7 @@
 None.
 
 ## What must always hold
-1. A greeting reaches me at my own sunset or predawn meal, and never earlier.
+1. A greeting for a sunset or a predawn meal reaches me at my own, and never earlier.
 2. If I ask for food posts to be held, none is released to me while I fast, and they come at sunset.
 3. If my timetable lacks the day that a post needs, the post waits. No other day stands in for it.
 4. I never get a reply before the post that it answers.
@@ -13,6 +13,8 @@ None.
 7. Only the family can read or post, and only my household can change its timetable.
 8. If my hold is on and my start date has lapsed, no food post is released to me.
 9. If the broker starts, every household can sign in with its token.
+10. An Eid greeting never reaches me before I've given my Eid, before the time that I gave, or before my last day's sunset.
+11. The Eid that I've given is always the day after my last fast, and only my household can change it.
 
 ## Other rules
 - A sender's own household is a reader too, by its own timetable.
@@ -22,6 +24,10 @@ None.
 - A greeting that names a day whose moment has passed goes at once, unless the reader's Ramadan is over.
 - For a greeting that names a day, a reader's Ramadan is over once its last date is over everywhere, at noon of the next date at -12:00. Until then it goes at once, even after their last sunset.
 - A household has one Ramadan at a time. `START` replaces it, and held posts follow the new one.
+- `sunset:last` and `suhoor:last` name day 29 or day 30, whichever ends the reader's month as it now stands. So if a shorter month was already over when one was sent, it then waits for the next Ramadan.
+- `EID` sets the month's length to match its date, and `EID none` leaves the length alone. `START` keeps an Eid only if it's still the day after the last fast. One that's forgotten doesn't come back.
+- An Eid greeting is for the reader's next Ramadan if it was sent from the 60th day after their start date on. Otherwise it waits for their Eid, and then for their last day's row.
+- An Eid greeting that's still held when its reader gives next year's start date waits for next year's Eid.
 - With the hold on and no start date, all food posts wait. Food that waited for a start date, be it absent or lapsed, is then judged from when it began to wait, so it may need that day's row.
 - A missing day is taken not to run into the supplied days around it. Its dawn is after the midnight that ends an earlier one, its suhoor is before a later one's date begins, and its sunset is before that one's suhoor.
 - A missing day may be under way from the midnight that ends a supplied day before it, until the suhoor of a supplied day after it. With no such neighbors, that's from when its date begins at +14:00 until noon of the next date at -12:00.
