@@ -41,7 +41,7 @@ A request is one line of UTF-8, of up to 8,192 bytes. Its reply ends with a line
 | `HOLD on`, `HOLD off` | Sets whether food posts are held while you fast. It's off at first. |
 | `TIMETABLE` | Lists each day of your Ramadan, with its row or `missing`. |
 | `NEEDS` | Lists what you have to supply for posts that are waiting, and how many wait for each. A reply counts as waiting for whatever the post ahead of it does. |
-| `POST when topic text` | Posts to every household. `topic` is `chat` or `food`. `when` is `now`, each reader's next `sunset` or `suhoor`, or that of a day of their own Ramadan, as in `sunset:27`. |
+| `POST when topic text` | Posts to every household. `topic` is `chat` or `food`. `when` is `now`, each reader's next `sunset` or `suhoor`, or that of a day of their own Ramadan, as in `sunset:27`. `sunset:last` and `suhoor:last` are day 29's or day 30's, whichever their month has. |
 | `REPLY id when topic text` | The same, in answer to a post. Nobody gets it before that post. |
 | `WHEN id` | Says again when each copy of your post is due. |
 

@@ -1,14 +1,5 @@
 import ./harness { Broker, utc, with_timetables }
 
-// Runs the broker up to a time, and expects the reader to get these posts then and no sooner.
-fn Broker.expect_at(edit self, at: Str, reader: Name, texts: List<Text>) {
-  before = @inbox(reader)
-  @run_until(utc(at) - 1ms)
-  expect @inbox(reader) == before
-  @run_until(utc(at))
-  expect @inbox(reader) == before + texts
-}
-
 test "a greeting reaches each reader at their own moment" {
   var broker = with_timetables()
   for line in ["POST sunset:2 chat second", "POST sunset chat iftar", "POST suhoor chat wake"] {

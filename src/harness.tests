@@ -34,6 +34,23 @@ pub fn with_timetables() -> Broker {
   broker
 }
 
+// Both last fasts are on March 9. That's Jakarta's day 29, and London's day 30.
+pub const last_days: List<(Name, Text)> = [
+  ("jakarta", "START 2027-02-09 29"),
+  ("jakarta", "DAY 2027-03-09 04:00 04:40 18:10 +07:00"),
+  ("london", "START 2027-02-08 30"),
+  ("london", "DAY 2027-03-08 04:10 04:45 17:53 +00:00"),
+  ("london", "DAY 2027-03-09 04:08 04:43 17:55 +00:00"),
+  ("london", "HOLD on"),
+]
+
+pub fn with_last_days() -> Broker {
+  var broker = Broker { now: utc("03-08 12:00") }
+  for (name, line) in last_days { broker.ask(name, line) }
+
+  broker
+}
+
 // Returns the lines of the reply. As in the store, a rejected command changes nothing.
 pub fn Broker.ask(edit self, caller: Name, line: Str) -> ignorable List<Text> {
   reply = match protocol.parse(line) {
@@ -74,4 +91,13 @@ pub fn Broker.inbox(self, reader: Name) -> List<Text> {
   List.filled_by(@state.inbox_size(reader), index => {
     "{@state.post(@state.inbox_entry(reader, index + 1)).draft.body}"
   })
+}
+
+// Runs the broker up to a time, and expects the reader to get these posts then and no sooner.
+pub fn Broker.expect_at(edit self, at: Str, reader: Name, texts: List<Text>) {
+  before = @inbox(reader)
+  @run_until(utc(at) - 1ms)
+  expect @inbox(reader) == before
+  @run_until(utc(at))
+  expect @inbox(reader) == before + texts
 }

@@ -3,7 +3,7 @@
 import time
 import ./harness { Broker }
 import ./homes { City, Edition, Event, Home, date_word, hour, moment, utc_word, whole_day }
-import ./plain { Mailbox, Meal, Sent, has_gone_by }
+import ./plain { Mailbox, Meal, Occasion, Sent, has_gone_by }
 import ./posts { PostId }
 
 const family_size = 3
@@ -28,7 +28,7 @@ type Small = Int where 0 <= it <= 3
 type Hours = Int where 1 <= it <= 14
 type Nudge = Int where -1 <= it <= 1
 
-type Address = now | next(Meal) | on_day(Small, Meal)
+type Address = now | next(Meal) | on_day(Small, Meal) | on_last_day(Meal)
 
 type Step =
   | start(Seat, is_late: Bool, is_short: Bool)
@@ -83,23 +83,16 @@ fn World.start(edit self, seat: Seat, first: Int, is_short: Bool) {
 }
 
 fn World.send(edit self, sender: Seat, parent: Int?, address: Address, is_food: Bool) {
-  var post = Sent { sender, at: @now(), meal: none, day_number: none, is_food, parent }
-  when = match address {
-    :now => copy "now"
-    :next(meal) => {
-      post.meal = meal
-      copy meal.name
-    }
-    :on_day(index, meal) => {
-      number = max(@week.skipped, 0) + index + 1
-      post.meal = meal
-      post.day_number = number
-      "{meal.name}:{number}"
-    }
+  occasion: Occasion = match address {
+    :now => :now
+    :next(meal) => :next(meal)
+    :on_day(index, meal) => :on_day(max(@week.skipped, 0) + index + 1, meal)
+    :on_last_day(meal) => :on_last_day(meal)
   }
 
+  post = Sent { sender, at: @now(), occasion, is_food, parent }
   verb = parent.map(id => "REPLY {id}") else "POST"
-  line = "{verb} {when} {if is_food { "food" } else { "chat" }} {@sent.size + 1}"
+  line = "{verb} {occasion.word()} {if is_food { "food" } else { "chat" }} {@sent.size + 1}"
   if parent is some(id) and @sent[id - 1].sender != sender and not @arrived.has((sender, id)) {
     expect @broker.ask(@homes[sender].name(), line) fails :parent
     return
@@ -228,7 +221,7 @@ fn World.check(edit self) {
 
 // Unless a reply is addressed to a day, it doesn't wait for one that's over before its turn comes.
 fn World.check_wait(self, seat: Seat, id: Int, date: Str) {
-  Sent { meal: none, parent: some(parent), .. } = @sent[id - 1] else return
+  Sent { occasion: :now, parent: some(parent), .. } = @sent[id - 1] else return
   parent_words = @told.get((seat, parent)) else panic("it was checked first")
   turn = time.parse(parent_words.cut(' ').1 else "") else return  // The parent is waiting too.
   day = (time.Date.parse(date) else panic("it's a date")).day_number()
@@ -245,12 +238,12 @@ fn World.check_arrival(self, seat: Seat, id: Int) {
   if post.parent is some(parent) { expect @arrived.has((seat, parent)) }
 
   // The day that a greeting is really for has to have been supplied.
-  if post.meal is some(meal) {
+  if post.occasion is :next(meal) | :on_day(_, meal) | :on_last_day(meal) {
     days = home.ramadan()
-    meant = if post.day_number is some(number) {
-      days.get(number - 1)
-    } else {
-      days.first_where(day => home.minute(day, meal.event) >= post.at)
+    meant = match post.occasion {
+      :on_day(number, _) => days.get(number - 1)
+      :on_last_day(_) => days.last()
+      else => days.first_where(day => home.minute(day, meal.event) >= post.at)
     }
 
     expect meant is some(day) and home.rows.has(day) and home.minute(day, meal.event) <= at

@@ -62,7 +62,7 @@ fn Day.over_everywhere(self) -> Moment { @date.start_of_day() + 48h }
 fn Day.lapse(self) -> Moment { @date.start_of_day() + 24h * 350 }
 
 // The days of Ramadan, in order.
-pub type Month { pub readonly days: List<Day> } where not days.is_empty()
+pub type Month { pub readonly days: List<Day> } where 29 <= days.size <= 30
   // So nothing that's put off to one of its moments runs into the lapse.
   claim ends_before_lapse(@days)
 
@@ -73,11 +73,13 @@ spec fn ends_before_lapse(days: [Day]) -> Bool {
 }
 
 pub fn Month.new(take days: List<Day>) -> Month {
-  require not days.is_empty()
+  require 29 <= days.size <= 30
   proved require ends_before_lapse(days)
 
   Month { days }
 }
+
+fn Month.last_day(self) -> Day { @days[@days.size - 1] }
 
 pub fn Month.has_lapsed(self, now: Moment) -> Bool { now >= @days[0].lapse() }
 
@@ -183,10 +185,12 @@ pub fn Month.on_day(self, number: DayNumber, mark: Mark, sent: Moment) -> Due {
     }
   }
 
-  if sent >= @days[@days.size - 1].over_everywhere() { return :waiting(:next_ramadan) }
+  if sent >= @last_day().over_everywhere() { return :waiting(:next_ramadan) }
   day = @days.get(number - 1) else return :waiting(:next_ramadan)
   day.due(mark)
 }
+
+pub fn Month.on_last_day(self, mark: Mark, sent: Moment) -> Due { @on_day(@days.size, mark, sent) }
 
 fn Day.due(self, mark: Mark) -> Due {
   times = @times else return :waiting(:day(@date))

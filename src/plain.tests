@@ -7,8 +7,18 @@ pub table Meal | event: Event {
   sunset       | :sunset
 }
 
-// An ordinary post has no `meal`, and a greeting for the next one has no `day_number`.
-pub data Sent { sender: Int, at: Int, meal: Meal?, day_number: Int?, is_food: Bool, parent: Int? }
+pub type Occasion = now | next(Meal) | on_day(number: Int, Meal) | on_last_day(Meal)
+
+pub fn Occasion.word(self) -> Text {
+  match self {
+    :now => "now"
+    :next(meal) => meal.name
+    :on_day(number, meal) => "{meal.name}:{number}"
+    :on_last_day(meal) => "{meal.name}:last"
+  }
+}
+
+pub data Sent { sender: Int, at: Int, occasion: Occasion, is_food: Bool, parent: Int? }
 
 pub type Answer = at(Int) | waiting(Text)
 
@@ -68,16 +78,16 @@ pub fn Mailbox.outcomes(take self, home: Home, now: Int) -> List<Answer> {
 
 fn due(home: Home, post: Sent, from: Int) -> Answer {
   is_held_food = post.is_food and home.holds
-  if post.meal is none and not is_held_food { return :at(from) }
+  if post.occasion is :now and not is_held_food { return :at(from) }
 
   days = home.ramadan()
   last = days.last() else return :waiting("start")
   var at = from
-  if post.meal is some(meal) {
-    meant = if post.day_number is some(number) {
-      if post.at < end_of(last) { days.get(number - 1) } else { none }
-    } else {
-      days.first_where(day => not has_gone_by(home, day, meal, post.at))
+  if post.occasion is :next(meal) | :on_day(_, meal) | :on_last_day(meal) {
+    meant = match post.occasion {
+      :on_day(number, _) => if post.at < end_of(last) { days.get(number - 1) } else { none }
+      :on_last_day(_) => if post.at < end_of(last) { some(last) } else { none }
+      else => days.first_where(day => not has_gone_by(home, day, meal, post.at))
     }
 
     day = meant else return :waiting("next-ramadan")

@@ -99,6 +99,8 @@ fn parse_when(word: Str) -> When {
 
   (name, day) = word.cut(':')
   mark = Mark.from_name(name) else fail Rejection.when
+  if day == "last" { return :on_last_day(mark) }
+
   digits = day else return :next(mark)
   number = digits.parse_digits(10) else fail Rejection.when
   :on_day(DayNumber.of(number) else fail Rejection.when, mark)

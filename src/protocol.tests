@@ -58,5 +58,6 @@ expect parse("POST suhoor:30 chat hi") is :command(:post(draft))
   and draft.when == :on_day(30, :suhoor)
 
 expect parse("POST {each("noon", "sunset:", "sunset:0", "sunset:31", "now:1")} chat hi") fails :when
+expect parse("POST {each("last", "now:last", "sunset:Last", "sunset:last:1")} chat hi") fails :when
 expect parse("POST now samosas are ready") fails :topic
 expect parse("HOLD yes") fails :usage

@@ -109,6 +109,7 @@ fn Schedule.addressed_moment(self, post: Post, from: Moment) -> Due {
     :now => :at(from)
     :next(mark) => (@month else return :waiting(:start)).next(mark, post.sent)
     :on_day(number, mark) => (@month else return :waiting(:start)).on_day(number, mark, post.sent)
+    :on_last_day(mark) => (@month else return :waiting(:start)).on_last_day(mark, post.sent)
   }
 }
 

@@ -16,6 +16,7 @@ fn when_word(when: When) -> Text {
     :now => "now"
     :next(mark) => mark.name
     :on_day(number, mark) => "{mark.name}:{number}"
+    :on_last_day(mark) => "{mark.name}:last"
   }
 }
 
