@@ -39,7 +39,9 @@ A request is one line of UTF-8, of up to 8,192 bytes. Its reply ends with a line
 | `DAY date suhoor dawn sunset offset` | Adds or replaces a row of your timetable, in local time. For a time across midnight, write `23:50-1` or `00:04+1`. |
 | `DROP date` | Removes a row. |
 | `HOLD on`, `HOLD off` | Sets whether food posts are held while you fast. It's off at first. |
-| `TIMETABLE` | Lists each day of your Ramadan, with its row or `missing`. |
+| `EID date time offset` | Gives or replaces the date of your Eid, and the local time at which you want its greetings. They're written as in `DAY`, so `19:00-1` is the evening before. The date has to be 29 or 30 days after your start date, and sets your month's length to match. A later `START` forgets it, unless it's still the day after your last fast. |
+| `EID none` | Forgets your Eid, and leaves your month's length alone. |
+| `TIMETABLE` | Lists each day of your Ramadan, with its row or `missing`, and then your Eid if you've given it. |
 | `NEEDS` | Lists what you have to supply for posts that are waiting, and how many wait for each. A reply counts as waiting for whatever the post ahead of it does. |
 | `POST when topic text` | Posts to every household. `topic` is `chat` or `food`. `when` is `now`, each reader's next `sunset` or `suhoor`, or that of a day of their own Ramadan, as in `sunset:27`. `sunset:last` and `suhoor:last` are day 29's or day 30's, whichever their month has. |
 | `REPLY id when topic text` | The same, in answer to a post. Nobody gets it before that post. |

@@ -1,5 +1,5 @@
 import time
-import ./harness { Broker, with_timetables }
+import ./harness { Broker, with_last_days, with_timetables }
 
 test "moving the start date renumbers the days, and leaves each date's times alone" {
   var broker = Broker {}
@@ -67,4 +67,66 @@ fn told_to_london(held_text: Str) -> List<Text> {
 
 test "nothing that a reader is told depends on the text of a post that's still held" {
   expect told_to_london("We're engaged!") == told_to_london("No news")
+}
+
+// ## Giving an Eid
+
+const day_29 = "DAY 29 2027-03-08 04:10 04:45 17:53 +00:00"
+const day_30 = "DAY 30 2027-03-09 04:08 04:43 17:55 +00:00"
+
+// Returns London's listing from its day 29 on.
+fn Broker.end_of_timetable(edit self) -> List<Text> { copy @ask("london", "TIMETABLE")[28..] }
+
+test "an Eid sets the month's length, and replaces an earlier one, for its own household alone" {
+  var broker = with_last_days()
+  jakarta = broker.ask("jakarta", "TIMETABLE")
+  expect broker.ask("london", "EID 2027-03-09 07:30 +00:00") == ["OK"]
+  expect broker.end_of_timetable() == [day_29, "EID 2027-03-09 07:30 +00:00", "OK hold on"]
+
+  expect broker.ask("london", "EID 2027-03-10 19:00-1 -03:30") == ["OK"]
+  expect broker.end_of_timetable()
+    == [day_29, day_30, "EID 2027-03-10 19:00-1 -03:30", "OK hold on"]
+  expect broker.ask("jakarta", "TIMETABLE") == jakarta
+}
+
+test "a refused Eid changes nothing" {
+  var broker = with_last_days()
+  if each(false, true) { broker.ask("london", "EID 2027-03-10 07:30 +00:00") }
+  before = broker.ask("london", "TIMETABLE")
+  expect broker.ask("london", "EID 2027-03-08 07:30 +00:00") fails :eid
+  expect broker.ask("london", "EID 2027-03-11 07:30 +00:00") fails :eid
+  expect broker.ask("london", "EID {each("0000-01-01", "9998-12-31")} 07:30 +00:00") fails :eid
+  expect broker.ask("london", "EID 2027-03-09 7:30 +00:00") fails :time
+  expect broker.ask("london", "EID 2027-03-09 07:30") fails :usage
+  expect broker.ask("london", "TIMETABLE") == before
+}
+
+test "giving an Eid takes a start date, and forgetting one doesn't" {
+  var broker = Broker {}
+  expect broker.ask("london", "EID 2027-03-09 07:30 +00:00") fails :eid
+  expect broker.ask("london", "EID none") == ["OK"]
+}
+
+test "forgetting an Eid leaves the month's length alone" {
+  var broker = with_last_days()
+  broker.ask("london", "EID 2027-03-09 07:30 +00:00")
+  broker.ask("london", "EID none")
+  expect broker.end_of_timetable() == [day_29, "OK hold on"]
+}
+
+test "an Eid is kept for as long as it's the day after the last fast" {
+  (line, is_kept) = each(
+    ("START 2027-02-08 30", true),
+    ("START 2027-02-09 29", true),
+    ("START 2027-02-09 30", false),
+    ("START 2027-02-08 29", false),
+    ("START 2028-01-28 30", false),
+    ("DAY 2027-03-10 04:06 04:41 17:57 +00:00", true),
+    ("DROP 2027-03-09", true),
+    ("HOLD off", true),
+  )
+  var broker = with_last_days()
+  broker.ask("london", "EID 2027-03-10 07:30 +00:00")
+  broker.ask("london", line)
+  expect broker.end_of_timetable().has("EID 2027-03-10 07:30 +00:00") == is_kept
 }

@@ -22,12 +22,24 @@ pub type Edition = printed | earlier_sunset | later_sunset | clocks_back
 
 pub type Event = midnight | suhoor | dawn | sunset
 
+// The local time at which a household wants its Eid greetings. The first two are on the day before,
+// and may be before its last sunset.
+pub table Gathering | local_time: Int | word: Str {
+  afternoon_before  | -7 * hour       | "17:00-1"
+  evening_before    | -5 * hour       | "19:00-1"
+  morning           | 7 * hour + 30   | "07:30"
+  late_night        | 24 * hour + 15  | "00:15+1"
+}
+
+pub data Feast { day: Int, gathering: Gathering }
+
 pub data Home {
   city: City,
   first: Int? = none,
   length: Int = 30,
   rows: Map<Int, Edition> = Map(),
   holds: Bool = false,
+  eid: Feast? = none,
 }
 
 pub fn Home.name(self) -> Name { Name.of(@city.name) else panic("it's one word") }
@@ -68,7 +80,11 @@ pub fn Home.row_words(self, day: Int) -> Text {
     if at >= whole_day { "{clock_word(at - whole_day)}+1" } else { clock_word(at) }
   })
 
-  "{times.join(" ")} {if @offset(day) < 0 { "-" } else { "+" }}{clock_word(@offset(day).abs())}"
+  "{times.join(" ")} {offset_word(@offset(day))}"
+}
+
+pub fn Home.eid_line(self, eid: Feast) -> Text {
+  "EID {date_word(eid.day)} {eid.gathering.word} {offset_word(@city.offset)}"
 }
 
 // What TIMETABLE should say.
@@ -79,7 +95,12 @@ pub fn Home.listing(self) -> List<Text> {
     lines.push("DAY {index + 1} {date_word(day)} {row}")
   }
 
+  if @eid is some(eid) { lines.push(@eid_line(eid)) }
   lines + ["OK hold {if @holds { "on" } else { "off" }}"]
+}
+
+fn offset_word(offset: Int) -> Text {
+  "{if offset < 0 { "-" } else { "+" }}{clock_word(offset.abs())}"
 }
 
 fn clock_word(minutes: Int) -> Text {

@@ -2,7 +2,7 @@
 import time
 import ./month { Day, Month, Times }
 import ./rejection { Rejection }
-import ./timetable { Row }
+import ./timetable { ClockTime, Row, UtcOffset }
 
 const max_rows = 1_000
 
@@ -32,13 +32,27 @@ pub spec fn Ramadan.is_lapsed(self, moment: Moment) -> Bool {
   moment.micros() >= @first.start_of_day().micros() + 350 * 86_400_000_000
 }
 
+// The date of a household's Eid, and the local time at which it wants its greetings.
+pub data Eid { date: time.Date, at: ClockTime, offset: UtcOffset }
+
+// Writes it as a client would.
+pub fn Eid.words(self) -> Text {
+  "{@date} {timetable.clock_time_text(@at)} {timetable.offset_text(@offset)}"
+}
+
+fn Ramadan.days_until(self, eid: Eid) -> Int { eid.date.day_number() - @first.day_number() }
+
+// Whether this is the day after the last fast.
+fn Ramadan.ends_with(self, eid: Eid) -> Bool { @days_until(eid) == @length }
+
 // Rows are kept by date and not by day of Ramadan. When the moon is sighted a day later than
 // expected, the start date moves, but each date's sunset stays where it was.
 pub data Household {
   ramadan: Ramadan? = none,
   rows: Map<time.Date, Row> = Map(),
   holds_food: Bool = false,
-}
+  eid: Eid? = none,
+} where if @eid is some(given) { @ramadan is some(said) and said.ends_with(given) }
 
 // Returns none until the household has given its start date.
 pub fn Household.month(self) -> Month? {
@@ -75,11 +89,38 @@ fn Household.day(self, date: time.Date) -> Day {
   Day { date, times: @rows.get(date).map(row => Times(date, row)) }
 }
 
-pub type Setting = start(Ramadan) | day(time.Date, Row) | drop(time.Date) | hold_food(Bool)
+pub type Setting =
+  | start(Ramadan)
+  | day(time.Date, Row)
+  | drop(time.Date)
+  | hold_food(Bool)
+  | eid(Eid)
+  | no_eid
 
-// A setting changes what it names, and nothing else.
+spec fn Eid.is_after(self, first: time.Date, days: Int) -> Bool {
+  time.epoch_day(@date) == time.epoch_day(first) + days
+}
+
+// A setting changes what it names, and nothing else, except that an Eid sets the month's length,
+// and a start forgets an Eid that's no longer the day after the last fast.
 pub spec fn Household.differs_by(self, earlier: Household, setting: Setting) -> Bool {
-  @ramadan == (if setting is :start(ramadan) { some(ramadan) } else { earlier.ramadan })
+  ramadan_is_right = match setting {
+    :start(ramadan) => @ramadan == ramadan
+    :eid(eid) => @ramadan is some(ramadan)
+      and earlier.ramadan?.first == ramadan.first
+      and eid.is_after(ramadan.first, ramadan.length)
+    else => @ramadan == earlier.ramadan
+  }
+
+  eid_is_right = match (setting, earlier.eid) {
+    (:eid(eid), _) => @eid == eid
+    (:no_eid, _) => @eid is none
+    (:start(ramadan), some(eid)) if not eid.is_after(ramadan.first, ramadan.length) => @eid is none
+    else => @eid == earlier.eid
+  }
+
+  ramadan_is_right
+    and eid_is_right
     and @holds_food == (if setting is :hold_food(is_on) { is_on } else { earlier.holds_food })
     and every date: time.Date {
       @rows.get(date) == match setting {
@@ -91,19 +132,32 @@ pub spec fn Household.differs_by(self, earlier: Household, setting: Setting) -> 
 }
 
 pub fn Household.apply(edit self, setting: Setting) fails Rejection {
-  // Only a new row for a full timetable is refused.
-  claim fails
-    == (setting is :day(date, _) and not (old @rows).has(date) and old @rows.size >= 1_000)
+  // Only a new row for a full timetable is refused, or an Eid that can't end the month.
+  claim fails == match setting {
+    :day(date, _) => not (old @rows).has(date) and old @rows.size >= 1_000
+    :eid(eid) => not ((old @ramadan) is some(said)
+      and (eid.is_after(said.first, 29) or eid.is_after(said.first, 30)))
+    else => false
+  }
 
   claim if succeeds { @differs_by(old self, setting) }
 
   match setting {
-    :start(ramadan) => @ramadan = ramadan
+    :start(ramadan) => {
+      if @eid is some(eid) and not ramadan.ends_with(eid) { @eid = none }
+      @ramadan = ramadan
+    }
     :day(date, row) => {
       if @rows.size >= max_rows and not @rows.has(date) { fail Rejection.rows }
       @rows[date] = row
     }
     :drop(date) => _ = @rows.swap_remove(date)
     :hold_food(is_on) => @holds_food = is_on
+    :eid(eid) => {
+      ramadan = @ramadan else fail Rejection.eid
+      length = MonthLength.of(ramadan.days_until(eid)) else fail Rejection.eid
+      self = Household { ..self, ramadan: Ramadan { ..ramadan, length }, eid }
+    }
+    :no_eid => @eid = none
   }
 }

@@ -2,7 +2,9 @@
 // each household said. It also compares the broker with a plain version of it.
 import time
 import ./harness { Broker }
-import ./homes { City, Edition, Event, Home, date_word, hour, moment, utc_word, whole_day }
+import ./homes {
+  City, Edition, Event, Feast, Gathering, Home, date_word, hour, moment, utc_word, whole_day,
+}
 import ./plain { Mailbox, Meal, Occasion, Sent, has_gone_by }
 import ./posts { PostId }
 
@@ -28,6 +30,9 @@ type Small = Int where 0 <= it <= 3
 type Hours = Int where 1 <= it <= 14
 type Nudge = Int where -1 <= it <= 1
 
+// How long after the first fast an Eid is. That's too soon or too late for some households.
+type Moon = Int where 29 <= it <= 31
+
 type Address = now | next(Meal) | on_day(Small, Meal) | on_last_day(Meal)
 
 type Step =
@@ -35,6 +40,8 @@ type Step =
   | supply(Seat, Weekday, Edition)
   | drop(Seat, Weekday)
   | hold(Seat, Bool)
+  | give_eid(Seat, Moon, Gathering)
+  | forget_eid(Seat)
   | post(Seat, Address, is_food: Bool)
   | reply(Seat, back: Small, Address, is_food: Bool)
   | pass(Hours)
@@ -79,7 +86,19 @@ fn World.set(edit self, seat: Seat, line: Str) {
 fn World.start(edit self, seat: Seat, first: Int, is_short: Bool) {
   @homes[seat].first = first
   @homes[seat].length = if is_short { 29 } else { 30 }
+  if @homes[seat].eid?.day != first + @homes[seat].length { @homes[seat].eid = none }
   @set(seat, "START {date_word(first)} {@homes[seat].length}")
+}
+
+fn World.give_eid(edit self, seat: Seat, eid: Feast) {
+  line = @homes[seat].eid_line(eid)
+  if @homes[seat].first is some(first) and 29 <= eid.day - first <= 30 {
+    @homes[seat].length = eid.day - first
+    @homes[seat].eid = eid
+    @set(seat, line)
+  } else {
+    expect @broker.ask(@homes[seat].name(), line) fails :eid
+  }
 }
 
 fn World.send(edit self, sender: Seat, parent: Int?, address: Address, is_food: Bool) {
@@ -121,6 +140,12 @@ fn World.play(edit self, step: Step) {
     :hold(seat, is_on) => {
       @homes[seat].holds = is_on
       @set(seat, if is_on { "HOLD on" } else { "HOLD off" })
+    }
+    :give_eid(seat, days, gathering) =>
+      @give_eid(seat, Feast { day: @first_fast + days, gathering })
+    :forget_eid(seat) => {
+      @homes[seat].eid = none
+      @set(seat, "EID none")
     }
     :post(seat, address, is_food) => @send(seat, none, address, is_food)
     :reply(seat, back, address, is_food) => if back < @sent.size {

@@ -1,10 +1,10 @@
 // Parses a client's lines.
 import time
-import ./household { MonthLength, Ramadan, Setting }
+import ./household { Eid, MonthLength, Ramadan, Setting }
 import ./month { DayNumber, Mark }
 import ./posts { Body, Draft, PostId, Topic, When }
 import ./rejection { Rejection }
-import ./timetable { ClockTime, Row }
+import ./timetable { ClockTime, Row, UtcOffset }
 
 pub type Request = command(Command) | query(Query)
 pub type Command = set(Setting) | post(Draft)
@@ -42,6 +42,8 @@ fn parse_text(text: Str) -> Request fails Rejection {
     ["DROP", date] => :command(:set(:drop(parse_date(date))))
     ["HOLD", "on"] => :command(:set(:hold_food(true)))
     ["HOLD", "off"] => :command(:set(:hold_food(false)))
+    ["EID", "none"] => :command(:set(:no_eid))
+    ["EID", date, at, offset] => :command(:set(:eid(parse_eid(date, at, offset))))
     ["POST", when, topic, ..] =>
       :command(:post(parse_draft(none, when, topic, after_words(text, 3))))
     ["REPLY", id, when, topic, ..] =>
@@ -49,8 +51,8 @@ fn parse_text(text: Str) -> Request fails Rejection {
     ["TIMETABLE"] => :query(:timetable)
     ["NEEDS"] => :query(:needs)
     ["WHEN", id] => :query(:when(parse_id(id)))
-    ["START" | "DAY" | "DROP" | "HOLD" | "POST" | "REPLY" | "TIMETABLE" | "NEEDS" | "WHEN", ..] =>
-      fail Rejection.usage
+    ["START" | "DAY" | "DROP" | "HOLD" | "EID", ..] => fail Rejection.usage
+    ["POST" | "REPLY" | "TIMETABLE" | "NEEDS" | "WHEN", ..] => fail Rejection.usage
     else => fail Rejection.unknown
   }
 }
@@ -72,13 +74,19 @@ fn parse_ramadan(first: Str, length: Str) -> Ramadan {
 
 fn parse_time(word: Str) -> ClockTime { timetable.parse_clock_time(word) else fail Rejection.time }
 
+fn parse_offset(word: Str) -> UtcOffset { timetable.parse_offset(word) else fail Rejection.offset }
+
 fn parse_row(suhoor_word: Str, dawn_word: Str, sunset_word: Str, offset_word: Str) -> Row {
   suhoor = parse_time(suhoor_word)
   dawn = parse_time(dawn_word)
   sunset = parse_time(sunset_word)
-  offset = timetable.parse_offset(offset_word) else fail Rejection.offset
+  offset = parse_offset(offset_word)
   if not (suhoor < dawn < sunset and 0 <= dawn < timetable.minutes_per_day) { fail Rejection.order }
   Row { suhoor, dawn, sunset, offset }
+}
+
+fn parse_eid(date: Str, at: Str, offset: Str) -> Eid {
+  Eid { date: parse_date(date), at: parse_time(at), offset: parse_offset(offset) }
 }
 
 // ## Posts

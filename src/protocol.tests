@@ -5,20 +5,20 @@ test "a row reads back as it was written" (row: Row) {
 test "no line panics the parser" (line: List<u8>, words: List<Text>) {
   _ = parse(line) catch _ {}
   _ = parse_hello(line) catch _ {}
-  for command in ["START", "DAY", "DROP", "POST", "REPLY"] {
+  for command in ["START", "DAY", "DROP", "EID", "POST", "REPLY"] {
     _ = parse("{command} {words.join(" ")}") catch _ {}
   }
 }
 
 const verbs: List<Text> = [
-  "START", "DAY", "DROP", "HOLD", "POST", "REPLY", "TIMETABLE", "NEEDS", "WHEN",
+  "START", "DAY", "DROP", "HOLD", "EID", "POST", "REPLY", "TIMETABLE", "NEEDS", "WHEN",
 ]
 
 // That's the refusal that closes a connection.
 test "a line is unknown just when it doesn't begin with a command, whatever its bytes" (
   rest: List<u8>,
 ) {
-  line = concat([each("", "EAT ", "POST now chat ", "HOLD "), rest])
+  line = concat([each("", "EAT ", "POST now chat ", "HOLD ", "EID "), rest])
   is_unknown = {
     _ = parse(line)
     false
@@ -44,6 +44,14 @@ expect parse("DAY 2027-02-08 05:00 05:40 17:03 +14:01") fails :offset
 // A sunset on the 12-hour clock isn't taken for the next morning.
 expect parse("DAY 2027-02-08 05:00 05:40 05:03 +00:00") fails :order
 expect parse("DAY 2027-02-08 05:40 05:40 17:03 +00:00") fails :order
+
+expect parse("EID 2027-03-09 19:00-1 -03:30")
+  is :command(:set(:eid(Eid { at: -300, offset: -210, .. })))
+
+expect parse(each("EID", "EID off", "EID none now")) fails :usage
+expect parse("EID 2027-02-30 07:30 +00:00") fails :date
+expect parse("EID 2027-03-09 11:59-1 +00:00") fails :time
+expect parse("EID 2027-03-09 07:30 +14:01") fails :offset
 
 expect parse(" POST now chat  POST  it ") is :command(:post(draft)) and draft.body == "POST  it"
 expect parse("POST now chat رمضان كريم\u{200f}!") is :command(:post(_))

@@ -59,5 +59,6 @@ fn list_timetable(household: Household) -> Text {
     reply.add("DAY {index + 1} {date} {row}\n")
   }
 
+  if household.eid is some(eid) { reply.add("EID {eid.words()}\n") }
   reply + ending
 }

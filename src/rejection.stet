@@ -9,6 +9,7 @@ pub table Rejection | advice: Str {
   offset            | "write an offset as +05:30, from -12:00 to +14:00"
   order             | "give suhoor, then a dawn on that date, then sunset"
   rows              | "your timetable is full, so DROP some old dates"
+  eid               | "give your start date first, and then an Eid that's 29 or 30 days after it"
   seen              | "after the token, give the number of the last MSG that you saw, 0 or new"
   when              | "address a post to now, sunset or suhoor, or to a day's, as in sunset:27"
   topic             | "a post's topic is chat or food"

@@ -45,10 +45,14 @@ fn parse_minutes(word: Str) -> Int? {
 // Writes the row as a client would.
 pub fn Row.words(self) -> Text {
   times = [@suhoor, @dawn, @sunset].map(at => clock_time_text(at)).join(" ")
-  "{times} {if @offset < 0 { "-" } else { "+" }}{minutes_text(@offset.abs())}"
+  "{times} {offset_text(@offset)}"
 }
 
-fn clock_time_text(at: ClockTime) -> Text {
+pub fn offset_text(offset: UtcOffset) -> Text {
+  "{if offset < 0 { "-" } else { "+" }}{minutes_text(offset.abs())}"
+}
+
+pub fn clock_time_text(at: ClockTime) -> Text {
   suffix = if at < 0 { "-1" } else if at >= minutes_per_day { "+1" } else { "" }
   minutes_text(at.floor_mod(minutes_per_day)) + suffix
 }
