@@ -1,6 +1,6 @@
 # Messages After Sunset
 
-A chat broker for a family that keeps Ramadan in several time zones. Ordinary posts go out at once. A greeting can be addressed to each reader's own sunset or predawn meal (suhoor), and a reader can have food posts held while they fast. Each household supplies its own timetable, and if a day is missing, the posts that need it wait.
+A chat broker for a family that keeps Ramadan in several time zones. Ordinary posts go out at once. A greeting can be addressed to each reader's own sunset or predawn meal (suhoor), or to their own Eid, and a reader can have food posts held while they fast. Each household supplies its own timetable, and if a day is missing, the posts that need it wait.
 
 ## Running it
 Build it with `stet build`. Give each household a one-word name and a secret token, such as `openssl rand -hex 16` makes:
@@ -43,7 +43,7 @@ A request is one line of UTF-8, of up to 8,192 bytes. Its reply ends with a line
 | `EID none` | Forgets your Eid, and leaves your month's length alone. |
 | `TIMETABLE` | Lists each day of your Ramadan, with its row or `missing`, and then your Eid if you've given it. |
 | `NEEDS` | Lists what you have to supply for posts that are waiting, and how many wait for each. A reply counts as waiting for whatever the post ahead of it does. |
-| `POST when topic text` | Posts to every household. `topic` is `chat` or `food`. `when` is `now`, each reader's next `sunset` or `suhoor`, or that of a day of their own Ramadan, as in `sunset:27`. `sunset:last` and `suhoor:last` are day 29's or day 30's, whichever their month has. |
+| `POST when topic text` | Posts to every household. `topic` is `chat` or `food`. `when` is `now`, each reader's `eid`, their next `sunset` or `suhoor`, or that of a day of their own Ramadan, as in `sunset:27`. `sunset:last` and `suhoor:last` are day 29's or day 30's, whichever their month has. |
 | `REPLY id when topic text` | The same, in answer to a post. Nobody gets it before that post. |
 | `WHEN id` | Says again when each copy of your post is due. |
 
@@ -51,18 +51,28 @@ A request is one line of UTF-8, of up to 8,192 bytes. Its reply ends with a line
 
     COPY id reader released TIME
     COPY id reader due TIME
-    COPY id reader waiting start|day:DATE|next-ramadan
+    COPY id reader waiting start|day:DATE|eid|next-ramadan
 
 A released post goes into its reader's inbox, and is sent to each of their connections, between replies. `number` counts 1, 2, 3… through that inbox. Give the last one to `HELLO` when you reconnect, and nothing is missed or repeated.
 
     MSG number id sender TIME-SENT -|re:id when topic text
+
+### Eid greetings
+The first of these that applies decides each copy of a post for `eid`:
+1. The reader has no start date: `waiting start`.
+2. It was sent at or after 00:00 UTC on the 60th day after their start date, so it's taken to be for next year: `waiting next-ramadan`. For 2027-02-08, that's from 2027-04-09T00:00:00Z.
+3. They haven't given their Eid: `waiting eid`, however long ago their last sunset was.
+4. The row for their last day is missing: `waiting day:DATE`.
+5. It's due at the time that they gave, or at their last day's sunset if that's later. If that has passed, it goes at once.
+
+Like any greeting, it also waits for the food hold, and for a post that it answers.
 
 ### A start date lapses
 Send `START` again each year. The broker can't know when the new month begins, so a start date lapses at 00:00 UTC on the 350th day after it. For 2026-02-18, that's 2027-02-03T00:00:00Z.
 
 From then, if your hold is on, food that would otherwise be released waits, whatever rows you have. Senders are told `waiting start`, and `NEEDS` counts it under `start`. The wait ends with `HOLD off`, or with a `START` that hasn't lapsed, and then the usual rules apply.
 
-`START` still accepts a lapsed date, and `TIMETABLE` lists its days. Chat isn't held, except behind a post that it answers, and a copy that waits for `next-ramadan` or a missing day is still reported so.
+`START` still accepts a lapsed date, and `TIMETABLE` lists its days. Chat isn't held, except behind a post that it answers, and a copy that waits for `next-ramadan`, `eid` or a missing day is still reported so.
 
 ## What's proved
 **When a copy is due:**

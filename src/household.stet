@@ -35,6 +35,8 @@ pub spec fn Ramadan.is_lapsed(self, moment: Moment) -> Bool {
 // The date of a household's Eid, and the local time at which it wants its greetings.
 pub data Eid { date: time.Date, at: ClockTime, offset: UtcOffset }
 
+fn Eid.moment(self) -> Moment { @date.start_of_day() - 1m * @offset + 1m * @at }
+
 // Writes it as a client would.
 pub fn Eid.words(self) -> Text {
   "{@date} {timetable.clock_time_text(@at)} {timetable.offset_text(@offset)}"
@@ -82,7 +84,7 @@ pub fn Household.month(self) -> Month? {
   }
 
   ramadan = try @ramadan
-  Month(ramadan.dates().map(date => @day(date)))
+  Month(ramadan.dates().map(date => @day(date)), @eid?.moment())
 }
 
 fn Household.day(self, date: time.Date) -> Day {

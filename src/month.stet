@@ -8,7 +8,7 @@ pub type DayNumber = Int where 1 <= it <= 30
 pub type Mark = suhoor | sunset
 
 // What a household has to supply before a copy can be given a time.
-pub type Need = start | day(time.Date) | next_ramadan
+pub type Need = start | day(time.Date) | eid | next_ramadan
 
 pub type Due = at(Moment) | waiting(Need)
 
@@ -61,22 +61,23 @@ fn Day.over_everywhere(self) -> Moment { @date.start_of_day() + 48h }
 // When this lapses as a start date. The next Ramadan is near, and only the household can date it.
 fn Day.lapse(self) -> Moment { @date.start_of_day() + 24h * 350 }
 
-// The days of Ramadan, in order.
-pub type Month { pub readonly days: List<Day> } where 29 <= days.size <= 30
+// The days of Ramadan, in order, and the time that the household gave for its Eid, if any.
+pub type Month { pub readonly days: List<Day>, pub readonly eid: Moment? }
+  where 29 <= days.size <= 30
   // So nothing that's put off to one of its moments runs into the lapse.
-  claim ends_before_lapse(@days)
+  claim ends_before_lapse(@days, @eid)
 
-spec fn ends_before_lapse(days: [Day]) -> Bool {
-  every day in days {
+spec fn ends_before_lapse(days: [Day], eid: Moment?) -> Bool {
+  (if eid is some(given) { given < days[0].lapse() }) and every day in days {
     if day.times is some(times) { max(times.suhoor, times.sunset) < days[0].lapse() }
   }
 }
 
-pub fn Month.new(take days: List<Day>) -> Month {
+pub fn Month.new(take days: List<Day>, eid: Moment?) -> Month {
   require 29 <= days.size <= 30
-  proved require ends_before_lapse(days)
+  proved require ends_before_lapse(days, eid)
 
-  Month { days }
+  Month { days, eid }
 }
 
 fn Month.last_day(self) -> Day { @days[@days.size - 1] }
@@ -160,7 +161,7 @@ pub fn Month.next(self, mark: Mark, sent: Moment) -> Due {
       @is_next(index, mark, sent) and day.times is none and day.date == date
     }
     :waiting(:next_ramadan) => every day in @days { @is_behind(day, mark, sent) }
-    :waiting(:start) => false
+    :waiting(:start | :eid) => false
   }
 
   day = @days.first_where(day => not @has_passed(day, mark, sent))
@@ -191,6 +192,16 @@ pub fn Month.on_day(self, number: DayNumber, mark: Mark, sent: Moment) -> Due {
 }
 
 pub fn Month.on_last_day(self, mark: Mark, sent: Moment) -> Due { @on_day(@days.size, mark, sent) }
+
+// When an Eid greeting is due. That may be before it was sent.
+pub fn Month.on_eid(self, sent: Moment) -> Due {
+  if sent >= @days[0].date.start_of_day() + 24h * 60 { return :waiting(:next_ramadan) }
+  given = @eid else return :waiting(:eid)
+  match @last_day().due(:sunset) {
+    :at(sunset) => :at(max(given, sunset))
+    :waiting(need) => :waiting(need)
+  }
+}
 
 fn Day.due(self, mark: Mark) -> Due {
   times = @times else return :waiting(:day(@date))

@@ -14,7 +14,7 @@ fn is_one_line(text: Str) -> Bool {
 }
 
 // When each reader should get a post.
-pub type When = now | next(Mark) | on_day(DayNumber, Mark) | on_last_day(Mark)
+pub type When = now | next(Mark) | on_day(DayNumber, Mark) | on_last_day(Mark) | eid
 
 // The sender says whether a post is about food. The broker doesn't read it.
 pub type Topic = chat | food

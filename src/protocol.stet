@@ -104,6 +104,7 @@ fn parse_draft(parent: PostId?, when: Str, topic: Str, body: Str) -> Draft {
 
 fn parse_when(word: Str) -> When {
   if word == "now" { return :now }
+  if word == "eid" { return :eid }
 
   (name, day) = word.cut(':')
   mark = Mark.from_name(name) else fail Rejection.when

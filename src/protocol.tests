@@ -67,5 +67,6 @@ expect parse("POST suhoor:30 chat hi") is :command(:post(draft))
 
 expect parse("POST {each("noon", "sunset:", "sunset:0", "sunset:31", "now:1")} chat hi") fails :when
 expect parse("POST {each("last", "now:last", "sunset:Last", "sunset:last:1")} chat hi") fails :when
+expect parse("POST {each("eid:1", "eid:last", "eid:", "sunset:eid")} chat Hello") fails :when
 expect parse("POST now samosas are ready") fails :topic
 expect parse("HOLD yes") fails :usage

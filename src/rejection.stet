@@ -11,7 +11,7 @@ pub table Rejection | advice: Str {
   rows              | "your timetable is full, so DROP some old dates"
   eid               | "give your start date first, and then an Eid that's 29 or 30 days after it"
   seen              | "after the token, give the number of the last MSG that you saw, 0 or new"
-  when              | "address a post to now, sunset or suhoor, or to a day's, as in sunset:27"
+  when              | "address a post to now, eid, sunset or suhoor, or to a day's, as in sunset:27"
   topic             | "a post's topic is chat or food"
   text              | "a post needs some text, in UTF-8, with no control characters"
   parent            | "you can only answer a post that you wrote or have been sent"

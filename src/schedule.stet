@@ -60,7 +60,9 @@ pub fn Schedule.due(self, post: Post, from: Moment) -> Due {
   claim if result is :at(due) and due != from {
     due > from
       and @month is some(month)
-      and (month.lists(:sunset, due) or month.lists(:suhoor, due))
+      and (month.lists(:sunset, due)
+        or month.lists(:suhoor, due)
+        or (post.draft.when is :eid and month.eid == due))
   }
 
   // An ordinary post is put off for no longer than the fast, and only if it's held food.
@@ -110,6 +112,7 @@ fn Schedule.addressed_moment(self, post: Post, from: Moment) -> Due {
     :next(mark) => (@month else return :waiting(:start)).next(mark, post.sent)
     :on_day(number, mark) => (@month else return :waiting(:start)).on_day(number, mark, post.sent)
     :on_last_day(mark) => (@month else return :waiting(:start)).on_last_day(mark, post.sent)
+    :eid => (@month else return :waiting(:start)).on_eid(post.sent)
   }
 }
 

@@ -17,6 +17,7 @@ fn when_word(when: When) -> Text {
     :next(mark) => mark.name
     :on_day(number, mark) => "{mark.name}:{number}"
     :on_last_day(mark) => "{mark.name}:last"
+    :eid => "eid"
   }
 }
 
@@ -32,6 +33,7 @@ pub fn need_word(need: Need) -> Text {
   match need {
     :start => "start"
     :day(date) => "day:{date}"
+    :eid => "eid"
     :next_ramadan => "next-ramadan"
   }
 }
