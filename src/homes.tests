@@ -54,6 +54,10 @@ pub fn Home.minute(self, day: Int, event: Event) -> Int {
   day * whole_day + @local_time(day, event) - @offset(day)
 }
 
+pub fn Home.eid_minute(self, eid: Feast) -> Int {
+  eid.day * whole_day + eid.gathering.local_time - @city.offset
+}
+
 fn Home.offset(self, day: Int) -> Int {
   @city.offset - if @rows.get(day) == :clocks_back { hour } else { 0 }
 }

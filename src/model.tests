@@ -33,7 +33,7 @@ type Nudge = Int where -1 <= it <= 1
 // How long after the first fast an Eid is. That's too soon or too late for some households.
 type Moon = Int where 29 <= it <= 31
 
-type Address = now | next(Meal) | on_day(Small, Meal) | on_last_day(Meal)
+type Address = now | next(Meal) | on_day(Small, Meal) | on_last_day(Meal) | eid
 
 type Step =
   | start(Seat, is_late: Bool, is_short: Bool)
@@ -107,6 +107,7 @@ fn World.send(edit self, sender: Seat, parent: Int?, address: Address, is_food: 
     :next(meal) => :next(meal)
     :on_day(index, meal) => :on_day(max(@week.skipped, 0) + index + 1, meal)
     :on_last_day(meal) => :on_last_day(meal)
+    :eid => :eid
   }
 
   post = Sent { sender, at: @now(), occasion, is_food, parent }
@@ -274,6 +275,12 @@ fn World.check_arrival(self, seat: Seat, id: Int) {
     expect meant is some(day) and home.rows.has(day) and home.minute(day, meal.event) <= at
   }
 
+  // Nobody is wished a happy Eid with a fast still to keep, or sooner than they asked.
+  if post.occasion is :eid {
+    expect home.eid is some(eid) and home.eid_minute(eid) <= at
+    expect home.ramadan().all(day => home.minute(day, :sunset) <= at)
+  }
+
   // They really do fast on the days that they haven't supplied, and again twelve moons later.
   if post.is_food and home.holds {
     expect home.first is not none
@@ -308,6 +315,40 @@ test "the rules hold, whatever the family does" (
   for step in steps { world.play(step) }
 
   for _ in 0..8 { world.play(:pass(14)) }
+}
+
+// Each household has Eid greetings waiting. The second spell begins just before new ones become
+// next year's.
+test "the rules hold at Eid, and a month after it" (
+  year: Year,
+  city: City,
+  outsets: [Outset; family_size],
+  gatherings: [Gathering; family_size],
+  spells: [[Step; 12]; 2],
+) {
+  set_time_limit(120s)
+  var world = World(year, :last, city)
+  for is_food in [false, true] { world.play(:post(0, :eid, is_food)) }
+
+  for seat, outset in outsets {
+    world.play(:start(seat, false, false))
+    world.play(:hold(seat, true))
+    world.play(:give_eid(seat, if outset.is_short { 29 } else { 30 }, gatherings[seat]))
+    for weekday in 0..=4 {
+      if outset.gap != weekday { world.play(:supply(seat, weekday, :printed)) }
+    }
+  }
+
+  for (day, steps) in [(28, spells[0]), (59, spells[1])] {
+    world.run_until((world.first_fast + day) * whole_day)
+    world.play(:pass(12))
+    for step in steps { world.play(step) }
+  }
+
+  for _ in 0..3 {
+    world.play(:pass(12))
+    world.play(:post(0, :eid, false))
+  }
 }
 
 // How many days ago a start date was. It lapses in a few days, or did some time ago.

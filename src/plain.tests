@@ -7,7 +7,7 @@ pub table Meal | event: Event {
   sunset       | :sunset
 }
 
-pub type Occasion = now | next(Meal) | on_day(number: Int, Meal) | on_last_day(Meal)
+pub type Occasion = now | next(Meal) | on_day(number: Int, Meal) | on_last_day(Meal) | eid
 
 pub fn Occasion.word(self) -> Text {
   match self {
@@ -15,6 +15,7 @@ pub fn Occasion.word(self) -> Text {
     :next(meal) => meal.name
     :on_day(number, meal) => "{meal.name}:{number}"
     :on_last_day(meal) => "{meal.name}:last"
+    :eid => "eid"
   }
 }
 
@@ -93,6 +94,13 @@ fn due(home: Home, post: Sent, from: Int) -> Answer {
     day = meant else return :waiting("next-ramadan")
     if not home.rows.has(day) { return :waiting("day:{date_word(day)}") }
     at = max(at, home.minute(day, meal.event))
+  }
+
+  if post.occasion is :eid {
+    if post.at >= (days[0] + 60) * whole_day { return :waiting("next-ramadan") }
+    eid = home.eid else return :waiting("eid")
+    if not home.rows.has(last) { return :waiting("day:{date_word(last)}") }
+    at = max(at, max(home.eid_minute(eid), home.minute(last, :sunset)))
   }
 
   if not is_held_food { return :at(at) }
