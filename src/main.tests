@@ -5,7 +5,7 @@ import tasks
 import server/scenarios {
   checkpoint, close, move_clock, power_loss, send_sigterm, set_disk_fault, start, wait, write_bytes,
 }
-import ./harness { timetables, utc }
+import ./harness { last_days, timetables, utc }
 
 with scenarios
 
@@ -325,6 +325,98 @@ test "food and its thread wait for this year's start date, across a restart, and
     messages = write_bytes("reader", "", 5m).bytes().utf8_lossy().lines()
     expect messages.map(line => copy line.first_bytes(8)) == ["MSG 2 1 ", "MSG 3 2 ", "MSG 4 4 "]
     expect 0 <= checkpoint().at - utc("02-08 17:03").ms() < 1000
+  })
+}
+
+// ## Eid
+
+fn connect_with_eid_greetings() {
+  for name in ["london", "jakarta"] { _ = send(name, hello(name)) }
+  for (name, line) in last_days { expect send(name, line) == "OK" }
+
+  set_clock("03-08 12:00")
+  for line in [
+    "POST eid chat Eid Mubarak",
+    "REPLY 1 now chat Call at nine",
+    "POST sunset:last chat Nearly there",
+  ] {
+    _ = send("jakarta", line)
+  }
+
+  set_clock("03-08 19:00")
+}
+
+test "an Eid survives a restart, and brings its greetings at its time, and only once" {
+  with_broker(() => {
+    connect_with_eid_greetings()
+    expect send("london", "EID 2027-03-09 07:30 +00:00")
+      == "OK\nMSG 1 3 jakarta 2027-03-08T12:00:00Z - sunset:last chat Nearly there"
+
+    send_sigterm()
+    start([])
+    _ = send("sender", hello("jakarta"))
+    expect send("reader", hello("london", "1")) == "OK london 1"
+    expect send("reader", "TIMETABLE").lines()[28..]
+      == ["DAY 29 2027-03-08 04:10 04:45 17:53 +00:00", "EID 2027-03-09 07:30 +00:00", "OK hold on"]
+    for id in [1, 2] {
+      expect send("sender", "WHEN {id}").lines() == [
+        "COPY {id} jakarta waiting eid",
+        "COPY {id} lagos waiting start",
+        "COPY {id} london due 2027-03-09T07:30:00Z",
+        "OK {id}",
+      ]
+    }
+
+    set_clock("03-09 07:29")
+    expect write_bytes("reader", "", 5m).bytes().utf8_lossy().lines() == [
+      "MSG 2 1 jakarta 2027-03-08T12:00:00Z - eid chat Eid Mubarak",
+      "MSG 3 2 jakarta 2027-03-08T12:00:00Z re:1 now chat Call at nine",
+    ]
+    expect 0 <= checkpoint().at - utc("03-09 07:30").ms() < 1000
+
+    expect send("reader", "EID 2027-03-10 07:30 +00:00") == "OK"
+    set_clock("03-10 07:30")
+    expect receive("reader") == ""
+  })
+}
+
+test "whatever fails, an Eid is saved with its month's length and what that releases, or not at all" {
+  with_broker(() => {
+    connect_with_eid_greetings()
+    reply = simulate(() => send("london", "EID 2027-03-09 07:30 +00:00"))
+
+    power_loss()
+    start([])
+    inbox = last_words(send("again", hello("london")))
+    ending = send("again", "TIMETABLE").lines()[29..].join("\n")
+    if reply.starts_with("OK") or not inbox.is_empty() {
+      expect inbox == ["there"] and ending == "EID 2027-03-09 07:30 +00:00\nOK hold on"
+    } else {
+      expect ending == "DAY 30 2027-03-09 04:08 04:43 17:55 +00:00\nOK hold on"
+    }
+  })
+}
+
+test "an Eid, a start date and a reply all at once bring each post once, in order" {
+  with_broker(() => {
+    connect_with_eid_greetings()
+    for device in ["tablet", "phone"] { _ = send(device, hello("london")) }
+    set_clock("03-09 09:00")
+
+    requests = [
+      ("tablet", "EID 2027-03-09 07:30 +00:00"),
+      ("phone", "START 2027-02-08 29"),
+      ("jakarta", "REPLY 2 eid chat Or ten"),
+    ]
+    _ = simulate(only: [], () => tasks.map(requests, ((name, line)) => {
+      wait(1ms * Sim.below(3))
+      send(name, line)
+    }))
+
+    // The last sunset's greeting goes ahead if the start date is the first to shorten the month.
+    expect last_words(receive("london")).join(" ") is "Mubarak nine there ten"
+      | "there Mubarak nine ten"
+    expect send("london", "TIMETABLE").ends_with("EID 2027-03-09 07:30 +00:00\nOK hold on")
   })
 }
 
