@@ -77,20 +77,23 @@ From then, if your hold is on, food that would otherwise be released waits, what
 ## What's proved
 **When a copy is due:**
 - A reader's Ramadan has as many days as they said, one for each date from their start. Each day has the times in their own row for that date, converted exactly from local time, or has none.
-- A greeting is for the day that it names, or else for the first whose sunset or suhoor wasn't known to have passed when it was sent. It has no time while that day is missing, and is never due before that day's moment. With the day supplied, it's due right then, unless it's held food, or that's already past.
+- A greeting for a sunset or a suhoor is for the day that it names, or else for the first whose sunset or suhoor wasn't known to have passed when it was sent. It has no time while that day is missing, and is never due before that day's moment. With the day supplied, it's due right then, unless it's held food, or that's already past. One for the last day is due just as one for day 29 or 30 would be, whichever the reader's month has.
+- An Eid greeting follows the five rules above, with the time that the reader gave converted exactly from local time. If it's held food, it's due no sooner.
 - For a reader who holds food, a food post is never due during a fast in their timetable, while a missing day may be under way, or once their start date has lapsed. If it's given a time, the hold has put it off only to the end of the fast.
 - Whatever row a missing day turns out to have, held food wasn't due in its fast, and no greeting passed over a moment of it that was still to come. This supposes that the row doesn't run into the supplied days around it (see NOTES.md).
-- A post that's put off until a time is put off to a sunset or a suhoor in the reader's timetable. The timetable never delays an ordinary post that isn't held food, and a post never waits for a start date or a day that the reader has supplied, except that held food waits for a new start date once theirs has lapsed.
+- A post that's put off until a time is put off to a sunset or a suhoor in the reader's timetable, or, if it's an Eid greeting, to the time that they gave. The timetable never delays an ordinary post that isn't held food, and a post never waits for a start date, a day or an Eid that the reader has supplied, except that held food waits for a new start date once theirs has lapsed.
 
 **What a request does:**
 - Nobody's request is run until the server library has accepted their token, and then it's run as that token's household. What's run is the request that was parsed from the line just read, for all the households that the broker started with.
-- A setting changes just what it names, for the household that sent it. No other request, and no release of held posts, changes a timetable.
+- A setting changes just what it names, for the household that sent it, except that `EID` sets the month's length, and `START` forgets an Eid that no longer follows the last fast. No other request, and no release of held posts, changes a timetable or an Eid.
+- A household's Eid is always the day after its last fast. A well-written `EID` is refused just when it isn't 29 or 30 days after a start date that they've given, and then their settings stay as they were.
 - Once the broker has found room for it, a post within the quota is accepted, unless it answers one that its sender can't have seen. Each household gets a copy, apart from those with no copy of the post that it answers. A `POST now chat` is released to all of them at once.
-- A sender is never told that a copy is waiting for a start date or a day that its reader has supplied, unless food that the reader holds has met that start date's lapse.
+- A sender is never told that a copy is waiting for a start date, a day or an Eid that its reader has supplied, unless food that the reader holds has met that start date's lapse.
 
 **Of every change to the saved data:**
 - A copy is only released when it's due, and a reply only after the post that it answers.
 - No food post is released to a reader whose hold is on and whose start date has lapsed, or who has none.
+- No Eid greeting is released to a reader before they've given their Eid, before the time that they gave, or before the sunset in their own row for their last day.
 - A held copy is never dropped. A copy is never put in an inbox twice, renumbered or taken back, and a post is never changed.
 - A reply is only marked as having met a missing day once its reader has the post that it answers, and from that time.
 - If a sender is told a time, the reader has an alarm that's set for no later, give or take 1 ms. That time stands until the alarm rings, and no change moves it or releases the copy at another time, unless it changes that reader's settings. When the alarm is dealt with, every copy whose time has come is released, or else a full batch is and it's set again for 1 ms later.
@@ -103,12 +106,12 @@ From then, if your hold is on, food that would otherwise be released waits, what
 - Those about saved data start from an empty broker, and follow each change. They don't cover files that something else has edited.
 - They take the store's word for what its tables do, and say nothing of a request that panics, which saves nothing. Working out a due time from a timetable is proved to end, and never to panic.
 
-The first three rules about saved data are also checked on every change, which isn't saved if one fails.
+The first four rules about saved data are also checked on every change, which isn't saved if one fails.
 
 ### What's only tested
 That covers reading `HOUSEHOLDS`, that every token it accepts can sign in, reading a request's line, where `HELLO … new` begins, reading the clock for `WHEN`, wording the replies and the `MSG` lines, `NEEDS` and `TIMETABLE`, ringing the alarms, waking a connection for a new post, keeping a held post's text out of replies, judging whether there's room for a post and for releasing what's held, and surviving crashes, full disks and a clock that's set back.
 
-Random weeks also compare the broker with a plain version of it. They have three senders, offsets from -12:00 to +14:00 that include odd ones, times across midnight, outages, both ends of a month of 29 or 30 days, and start dates that lapse.
+Random weeks also compare the broker with a plain version of it. They have three senders, offsets from -12:00 to +14:00 that include odd ones, times across midnight, outages, both ends of a month of 29 or 30 days, Eids that are given, moved and forgotten, and start dates that lapse.
 
 ## What it leaves out
 - **If you fly far east, supply the new day first.** The broker takes it that a missing day doesn't run into the supplied days around it. If its dawn comes before the midnight that ends your last supplied day, you could be sent food in the first hours of your fast.

@@ -35,6 +35,8 @@ pub fn status(state: State, reader: Name, id: PostId, now: Moment) -> Status? {
       and any day in month.days { day.date == date and day.times is none }
   }
 
+  claim if result is some(:waiting(:eid)) { state.household(reader).eid is none }
+
   if state.released.get((reader, id)) is some(release) { return :released(release.at) }
   if not state.held.has((reader, id)) { return none }
 

@@ -1,6 +1,6 @@
 // What a household has told the broker about itself.
 import time
-import ./month { Day, Month, Times }
+import ./month { Day, Month, Times, shows }
 import ./rejection { Rejection }
 import ./timetable { ClockTime, Row, UtcOffset }
 
@@ -78,6 +78,15 @@ pub fn Household.month(self) -> Month? {
     }
   }
 
+  // Its Eid is when the household's clocks show the time that it gave, if it gave one.
+  claim if result is some(found) {
+    if @eid is some(given) {
+      found.eid is some(moment) and shows(moment, given.offset, given.date, given.at)
+    } else {
+      found.eid is none
+    }
+  }
+
   // It lapses when the start date does.
   claim if result is some(found) and @ramadan is some(said) {
     every moment: Moment { found.has_lapsed(moment) == said.is_lapsed(moment) }
@@ -89,6 +98,24 @@ pub fn Household.month(self) -> Month? {
 
 fn Household.day(self, date: time.Date) -> Day {
   Day { date, times: @rows.get(date).map(row => Times(date, row)) }
+}
+
+// Whether the household has given its Eid, the time that it gave has come, and the sun has set on
+// its last fast, which is the day before.
+pub spec fn Household.has_reached_eid(self, now: Moment) -> Bool {
+  @eid is some(eid)
+    and @ramadan is some(ramadan)
+    and eid.is_after(ramadan.first, ramadan.length)
+    and has_shown(now, eid.offset, eid.date, eid.at)
+    and any eve: time.Date {
+      eid.is_after(eve, 1)
+        and @rows.get(eve) is some(row)
+        and has_shown(now, row.offset, eve, row.sunset)
+    }
+}
+
+spec fn has_shown(now: Moment, offset: Int, date: time.Date, minutes: Int) -> Bool {
+  now.micros() + offset * 60_000_000 >= date.start_of_day().micros() + minutes * 60_000_000
 }
 
 pub type Setting =
@@ -142,7 +169,10 @@ pub fn Household.apply(edit self, setting: Setting) fails Rejection {
     else => false
   }
 
-  claim if succeeds { @differs_by(old self, setting) }
+  claim if succeeds { @differs_by(old self, setting) } else { identical(self, old self) }
+
+  // So no setting runs into the rule that an Eid is the day after the last fast.
+  claim never panics
 
   match setting {
     :start(ramadan) => {

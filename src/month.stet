@@ -34,7 +34,7 @@ pub fn Times.new(date: time.Date, row: Row) -> Times {
   }
 }
 
-spec fn shows(moment: Moment, offset: Int, date: time.Date, minutes: Int) -> Bool {
+pub spec fn shows(moment: Moment, offset: Int, date: time.Date, minutes: Int) -> Bool {
   moment.micros() + offset * 60_000_000 == date.start_of_day().micros() + minutes * 60_000_000
 }
 
@@ -68,9 +68,12 @@ pub type Month { pub readonly days: List<Day>, pub readonly eid: Moment? }
   claim ends_before_lapse(@days, @eid)
 
 spec fn ends_before_lapse(days: [Day], eid: Moment?) -> Bool {
-  (if eid is some(given) { given < days[0].lapse() }) and every day in days {
-    if day.times is some(times) { max(times.suhoor, times.sunset) < days[0].lapse() }
+  first = days.first() else return true
+  days_are_before = every day in days {
+    if day.times is some(times) { max(times.suhoor, times.sunset) < first.lapse() }
   }
+
+  days_are_before and if eid is some(given) { given < first.lapse() }
 }
 
 pub fn Month.new(take days: List<Day>, eid: Moment?) -> Month {
@@ -193,8 +196,22 @@ pub fn Month.on_day(self, number: DayNumber, mark: Mark, sent: Moment) -> Due {
 
 pub fn Month.on_last_day(self, mark: Mark, sent: Moment) -> Due { @on_day(@days.size, mark, sent) }
 
+// Whether it's 00:00 UTC on the 60th day after the start date, or later.
+pub spec fn Month.is_too_late_for_eid(self, moment: Moment) -> Bool {
+  moment.micros() >= @days[0].date.start_of_day().micros() + 60 * 86_400_000_000
+}
+
 // When an Eid greeting is due. That may be before it was sent.
 pub fn Month.on_eid(self, sent: Moment) -> Due {
+  // The first of README.md's rules that applies decides.
+  spec last = @days[@days.size - 1]
+  claim match (@is_too_late_for_eid(sent), @eid, last.times) {
+    (true, _, _) => result == :waiting(:next_ramadan)
+    (false, none, _) => result == :waiting(:eid)
+    (false, some(_), none) => result == :waiting(:day(last.date))
+    (false, some(given), some(times)) => result == :at(max(given, times.sunset))
+  }
+
   if sent >= @days[0].date.start_of_day() + 24h * 60 { return :waiting(:next_ramadan) }
   given = @eid else return :waiting(:eid)
   match @last_day().due(:sunset) {

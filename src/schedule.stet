@@ -32,6 +32,13 @@ pub fn Schedule.due(self, post: Post, from: Moment) -> Due {
     }
   }
 
+  claim if result is :at(due) and post.draft.when is :eid {
+    @month is some(month)
+      and month.eid is some(given)
+      and month.days[month.days.size - 1].times is some(times)
+      and max(given, times.sunset) <= due
+  }
+
   // Unless it's held food, one for a day that the reader has supplied is due right at its moment.
   claim if post.draft.when is :on_day(number, mark)
       and @month is some(month)
@@ -48,6 +55,14 @@ pub fn Schedule.due(self, post: Post, from: Moment) -> Due {
       if month.is_next(index, mark, post.sent) and day.times is some(times) {
         result == :at(max(times.at(mark), from))
       }
+    }
+  }
+
+  claim if post.draft.when is :eid and (post.draft.topic is :chat or not @holds_food) {
+    match @month?.on_eid(post.sent) {
+      some(:at(moment)) => result == :at(max(moment, from))
+      some(:waiting(need)) => result == :waiting(need)
+      none => result == :waiting(:start)
     }
   }
 
@@ -94,6 +109,10 @@ pub fn Schedule.due(self, post: Post, from: Moment) -> Due {
     @month is some(month) and any day in month.days { day.date == date and day.times is none }
   }
 
+  claim if result is :waiting(:eid) {
+    post.draft.when is :eid and @month is some(month) and month.eid is none
+  }
+
   earliest = match @addressed_moment(post, from) {
     :at(moment) => max(moment, from)
     :waiting(need) => return :waiting(need)
@@ -113,6 +132,30 @@ fn Schedule.addressed_moment(self, post: Post, from: Moment) -> Due {
     :on_day(number, mark) => (@month else return :waiting(:start)).on_day(number, mark, post.sent)
     :on_last_day(mark) => (@month else return :waiting(:start)).on_last_day(mark, post.sent)
     :eid => (@month else return :waiting(:start)).on_eid(post.sent)
+  }
+}
+
+// A greeting for the last day is one for day 29 or 30, whichever the reader's month has.
+pub proof fn last_day_is_a_numbered_day(
+  schedule: Schedule,
+  last: Post,
+  numbered: Post,
+  from: Moment,
+) {
+  require last.sent == numbered.sent and last.draft.topic == numbered.draft.topic
+
+  claim if last.draft.when is :on_last_day(mark)
+      and numbered.draft.when is :on_day(number, named)
+      and named == mark
+      and (if schedule.month is some(month) { number == month.days.size }) {
+    schedule.due(last, from) == schedule.due(numbered, from)
+  }
+}
+
+// By what a household has said itself, no Eid greeting is due until its Eid has come.
+pub proof fn eid_greeting_is_never_early(reader: Household, post: Post, from: Moment) {
+  claim if post.draft.when is :eid and Schedule(reader).due(post, from) is :at(due) {
+    reader.has_reached_eid(due)
   }
 }
 

@@ -7,7 +7,7 @@ import server/store
 import ./household { Household, Name }
 import ./month { Need }
 import ./posts { Draft, Post, PostId }
-import ./schedule { Schedule }
+import ./schedule { Schedule, eid_greeting_is_never_early }
 
 // A copy is one reader's share of a post.
 pub type CopyKey = (Name, PostId)
@@ -91,6 +91,9 @@ pub State is saved_state.Stored {
       // Whatever releases it, held food only goes to a reader whose start date hasn't lapsed.
       proved require if before.is_valid() { after.held_food_had_a_start(before, tx.now) }
 
+      // Nobody is wished a happy Eid with a fast still to keep, or sooner than they asked.
+      proved require if before.is_valid() { after.eid_greetings_waited(before, tx.now) }
+
       // A reply doesn't begin to wait for a missing day until its reader has the post it answers.
       proved require if before.is_valid() { after.waits_began_in_turn(before, tx.now) }
 
@@ -155,7 +158,12 @@ fn State.follows_its_parent(self, key: CopyKey) -> Bool {
 }
 
 fn State.is_due(self, key: CopyKey, now: Moment) -> Bool {
+  claim if result and @posts.row(key.1)?.draft.when == :eid {
+    @households.row(key.0) is some(own) and own.has_reached_eid(now)
+  }
+
   (reader, id) = key
+  proof eid_greeting_is_never_early(@household(reader), @post(id), now)
   @schedule(reader).due(@post(id), now) == :at(now)
 }
 

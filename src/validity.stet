@@ -63,6 +63,17 @@ spec fn State.held_food_had_a_start(self, earlier: State, now: Moment) -> Bool {
   }
 }
 
+// Whether each reader who has just been sent an Eid greeting has reached their own Eid.
+spec fn State.eid_greetings_waited(self, earlier: State, now: Moment) -> Bool {
+  every key: CopyKey {
+    if @released.has(key)
+        and not earlier.released.has(key)
+        and @posts.row(key.1)?.draft.when == :eid {
+      @households.row(key.0) is some(reader) and reader.has_reached_eid(now)
+    }
+  }
+}
+
 // Each step of a change keeps this true, so that the whole change meets `State.rules`.
 pub spec fn State.follows_from(self, earlier: State, now: Moment) -> Bool {
   none_is_lost = every key: CopyKey {
