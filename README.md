@@ -78,7 +78,7 @@ From then, if your hold is on, food that would otherwise be released waits, what
 **When a copy is due:**
 - A reader's Ramadan has as many days as they said, one for each date from their start. Each day has the times in their own row for that date, converted exactly from local time, or has none.
 - A greeting for a sunset or a suhoor is for the day that it names, or else for the first whose sunset or suhoor wasn't known to have passed when it was sent. It has no time while that day is missing, and is never due before that day's moment. With the day supplied, it's due right then, unless it's held food, or that's already past. One for the last day is due just as one for day 29 or 30 would be, whichever the reader's month has.
-- An Eid greeting follows the five rules above, with the time that the reader gave converted exactly from local time. If it's held food, it's due no sooner.
+- An Eid greeting follows the five rules above, with the time that the reader gave converted exactly from local time. Only the hold on food can put it off further.
 - For a reader who holds food, a food post is never due during a fast in their timetable, while a missing day may be under way, or once their start date has lapsed. If it's given a time, the hold has put it off only to the end of the fast.
 - Whatever row a missing day turns out to have, held food wasn't due in its fast, and no greeting passed over a moment of it that was still to come. This supposes that the row doesn't run into the supplied days around it (see NOTES.md).
 - A post that's put off until a time is put off to a sunset or a suhoor in the reader's timetable, or, if it's an Eid greeting, to the time that they gave. The timetable never delays an ordinary post that isn't held food, and a post never waits for a start date, a day or an Eid that the reader has supplied, except that held food waits for a new start date once theirs has lapsed.
@@ -86,7 +86,7 @@ From then, if your hold is on, food that would otherwise be released waits, what
 **What a request does:**
 - Nobody's request is run until the server library has accepted their token, and then it's run as that token's household. What's run is the request that was parsed from the line just read, for all the households that the broker started with.
 - A setting changes just what it names, for the household that sent it, except that `EID` sets the month's length, and `START` forgets an Eid that no longer follows the last fast. No other request, and no release of held posts, changes a timetable or an Eid.
-- A household's Eid is always the day after its last fast. A well-written `EID` is refused just when it isn't 29 or 30 days after a start date that they've given, and then their settings stay as they were.
+- A household's Eid is always the day after its last fast. Unless it can't be saved, a well-written `EID` is refused just when it isn't 29 or 30 days after a start date that they've given, and then their settings stay as they were.
 - Once the broker has found room for it, a post within the quota is accepted, unless it answers one that its sender can't have seen. Each household gets a copy, apart from those with no copy of the post that it answers. A `POST now chat` is released to all of them at once.
 - A sender is never told that a copy is waiting for a start date, a day or an Eid that its reader has supplied, unless food that the reader holds has met that start date's lapse.
 
