@@ -1,7 +1,7 @@
 # Notes
 
 ## Open questions
-None.
+1. **Should `WITHDRAW` take other households' replies with it?** Say London's copy of Jakarta's post is held, and so is Lagos's reply behind it. If that copy were withdrawn, the reply would have to go without its post (against rule 4), or never go (against rules 6 and 13). The ticket doesn't mention replies, so those rules win: that one copy stays held, and Jakarta sees it as `due` or `waiting`. Jakarta can withdraw it once Lagos has withdrawn the reply. If you'd rather that the reply were dropped for London, rules 6 and 13 need that exception.
 
 ## What must always hold
 1. A greeting for a sunset or a predawn meal reaches me at my own, and never earlier.
@@ -9,12 +9,14 @@ None.
 3. If my timetable lacks the day that a post needs, the post waits. No other day stands in for it.
 4. I never get a reply before the post that it answers.
 5. I get each released post exactly once, even if the broker crashes or my connection drops.
-6. The time that a sender is told is when the copy is released, unless its reader changes something.
+6. The time that a sender is told is when the copy is released, unless its reader changes something or that sender withdraws it.
 7. Only the family can read or post, and only my household can change its timetable.
 8. If my hold is on and my start date has lapsed, no food post is released to me.
 9. If the broker starts, every household can sign in with its token.
 10. An Eid greeting never reaches me before I've given my Eid, before the time that I gave, or before my last day's sunset.
 11. The Eid that I've given is always the day after my last fast, and only my household can change it.
+12. Once I'm told that a copy is withdrawn, its reader never gets it, whatever they set later, and even if the broker restarts.
+13. Only the household that sent a post can withdraw it.
 
 ## Other rules
 - A sender's own household is a reader too, by its own timetable.
@@ -38,6 +40,9 @@ None.
 - Across connections, "exactly once" rests on the number in `HELLO`, since only the client knows what it read. Two devices of one household each get every post.
 - A household can answer only a post that it wrote or has been sent, and can ask `WHEN` only of its own.
 - A household that's added later gets no earlier posts, and no replies to them.
+- A withdrawn copy takes with it the sender's own replies that are held behind it, for that reader alone. If another household's reply is held behind it, at any depth, none of them is withdrawn.
+- A reader whose copy was withdrawn gets no copy of a later reply to it, even if they wrote the post, and so has no `COPY` line for that reply.
+- `WITHDRAW` also covers a copy whose time has come but that hasn't been released yet, and one for a household that's no longer in `HOUSEHOLDS`.
 - A line that isn't a command, a line that's too long and a refused `HELLO` each close the connection. Blank lines are ignored after `HELLO`.
 - A post can't have control characters, but can have marks of direction.
 - A household can keep 1,000 timetable rows, and send 5,000 posts in each UTC day.
