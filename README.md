@@ -46,12 +46,14 @@ A request is one line of UTF-8, of up to 8,192 bytes. Its reply ends with a line
 | `POST when topic text` | Posts to every household. `topic` is `chat` or `food`. `when` is `now`, each reader's `eid`, their next `sunset` or `suhoor`, or that of a day of their own Ramadan, as in `sunset:27`. `sunset:last` and `suhoor:last` are day 29's or day 30's, whichever their month has. |
 | `REPLY id when topic text` | The same, in answer to a post. Nobody gets it before that post. |
 | `WHEN id` | Says again when each copy of your post is due. |
+| `WITHDRAW id` | Withdraws the copies of your post that are still held, your own included. It's safe to send twice. |
 
-`POST`, `REPLY` and `WHEN` answer with a line for each reader. The broker's times are in UTC.
+`POST`, `REPLY`, `WHEN` and `WITHDRAW` answer with a line for each reader. The broker's times are in UTC.
 
     COPY id reader released TIME
     COPY id reader due TIME
     COPY id reader waiting start|day:DATE|eid|next-ramadan
+    COPY id reader withdrawn
 
 A released post goes into its reader's inbox, and is sent to each of their connections, between replies. `number` counts 1, 2, 3… through that inbox. Give the last one to `HELLO` when you reconnect, and nothing is missed or repeated.
 
@@ -66,6 +68,14 @@ The first of these that applies decides each copy of a post for `eid`:
 5. It's due at the time that they gave, or at their last day's sunset if that's later. If that has passed, it goes at once.
 
 Like any greeting, it also waits for the food hold, and for a post that it answers.
+
+### Withdrawing a post
+A reader is sent nothing about a withdrawn copy, and their `NEEDS` no longer counts it. A released copy stays released, even if its reader hasn't fetched it. The post keeps its id, and still counts toward its day's 5,000. `WITHDRAW` doesn't count, and works when those are used up.
+
+Nobody gets a reply without the post that it answers, so:
+- Your own replies that are held behind a copy are withdrawn with it.
+- **If another household's reply is held behind a copy, that copy isn't withdrawn,** and its line still says `due` or `waiting`. Ask them to withdraw their reply, and then send `WITHDRAW` again.
+- A reader whose copy was withdrawn gets no copy of a later reply, and has no line in the answer to it.
 
 ### A start date lapses
 Send `START` again each year. The broker can't know when the new month begins, so a start date lapses at 00:00 UTC on the 350th day after it. For 2026-02-18, that's 2027-02-03T00:00:00Z.
@@ -115,6 +125,6 @@ Random weeks also compare the broker with a plain version of it. They have three
 
 ## What it leaves out
 - **If you fly far east, supply the new day first.** The broker takes it that a missing day doesn't run into the supplied days around it. If its dawn comes before the midnight that ends your last supplied day, you could be sent food in the first hours of your fast.
-- A post can't be withdrawn, and all posts are kept, on disk and in memory. One client at its quota can add 40 MB a day. Near its memory limit (`STET_MEMORY`, or else the machine's), the broker answers new posts with `ERR full`, and keeps the rest of its room for releasing those that it holds.
+- All posts are kept, even withdrawn ones, on disk and in memory. One client at its quota can add 40 MB a day. Near its memory limit (`STET_MEMORY`, or else the machine's), the broker answers new posts with `ERR full`, and keeps the rest of its room for releasing those that it holds.
 - A thread has no limit. A reply or a `WHEN` takes time for each held post above it and each reader, about 0.1 s for 2,500 posts and 12 readers, and other requests wait meanwhile.
 - If a `POST` gets `ERR unsure` or no reply, it may have been saved, and sending it again makes a second post.

@@ -6,6 +6,7 @@ import ./protocol { Command }
 import ./queries
 import ./rejection { Rejection }
 import ./state { State }
+import ./withdrawal
 
 // Returns the reply.
 pub fn run(edit state: State, caller: Name, command: Command, family: [Name], now: Moment) -> Text
@@ -43,6 +44,10 @@ pub fn run(edit state: State, caller: Name, command: Command, family: [Name], no
     }
     :post(draft) => {
       id = delivery.publish(edit state, caller, draft, family, now)
+      queries.list_copies(state, id, family, now)
+    }
+    :withdraw(id) => {
+      withdrawal.withdraw(edit state, caller, id, now)
       queries.list_copies(state, id, family, now)
     }
   }

@@ -41,6 +41,19 @@ test "a household's quota of posts is its own, and comes back after a day" {
   expect broker.inbox("london")[5_000..] == ["mine", "again"]
 }
 
+test "a withdrawn post still counts toward the quota, and withdrawing it doesn't" {
+  var broker = Broker { family: ["london"] }
+  :command(post) = protocol.parse("POST eid chat hello") else panic("it's a command")
+  for _ in 0..4_999 {
+    _ = run(edit broker.state, "london", post, broker.family, broker.now)
+  }
+
+  broker.ask("london", "WITHDRAW 4999")
+  expect broker.ask("london", "POST eid chat hello").last() == "OK 5000"
+  expect broker.ask("london", "WITHDRAW 5000") == ["COPY 5000 london withdrawn", "OK 5000"]
+  expect broker.ask("london", "POST eid chat hello") fails :quota
+}
+
 // Returns all that London is told, refusals included, while a greeting with this text is held.
 fn told_to_london(held_text: Str) -> List<Text> {
   var broker = with_timetables(), told = List<Text>()
@@ -50,6 +63,7 @@ fn told_to_london(held_text: Str) -> List<Text> {
     "NEEDS",
     "TIMETABLE",
     "WHEN 1",
+    "WITHDRAW 1",
     "REPLY 1 now chat what",
     "POST now chat hi",
     "WHEN 3",

@@ -58,6 +58,7 @@ pub fn publish(edit state: State, sender: Name, draft: Draft, family: [Name], no
 }
 
 // A household that joined after a post was sent never gets it, so it gets no replies to it either.
+// Nor does one whose copy was withdrawn.
 fn readers_of(state: State, sender: Name, draft: Draft, family: [Name]) -> List<Name>
     fails Rejection {
   parent = draft.parent else return copy family

@@ -5,11 +5,11 @@ import ./posts { PostId }
 import ./schedule { Schedule }
 import ./state { CopyKey, State }
 
-pub type Status = released(Moment) | due(Moment) | waiting(Need)
+pub type Status = released(Moment) | due(Moment) | waiting(Need) | withdrawn
 
-// Returns none if the reader has no copy of this post.
+// Returns none if the reader never had a copy of this post.
 pub fn status(state: State, reader: Name, id: PostId, now: Moment) -> Status? {
-  claim (result is none) == not state.has_copy((reader, id))
+  claim (result is none) == not (state.has_copy((reader, id)) or state.withdrawn.has((reader, id)))
 
   // src/timeliness.stet proves that a copy is released at its `told_time`.
   claim if state.is_valid() and result is some(told) {
@@ -17,6 +17,7 @@ pub fn status(state: State, reader: Name, id: PostId, now: Moment) -> Status? {
       :released(at) => state.released.row((reader, id))?.at == at
       :due(at) => state.held.has((reader, id)) and state.told_time(reader, id, now) == at
       :waiting(_) => state.told_time(reader, id, now) is none
+      :withdrawn => state.withdrawn.has((reader, id))
     }
   }
 
@@ -38,6 +39,7 @@ pub fn status(state: State, reader: Name, id: PostId, now: Moment) -> Status? {
   claim if result is some(:waiting(:eid)) { state.household(reader).eid is none }
 
   if state.released.get((reader, id)) is some(release) { return :released(release.at) }
+  if state.withdrawn.has((reader, id)) { return :withdrawn }
   if not state.held.has((reader, id)) { return none }
 
   schedule = state.schedule(reader)

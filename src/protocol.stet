@@ -7,7 +7,7 @@ import ./rejection { Rejection }
 import ./timetable { ClockTime, Row, UtcOffset }
 
 pub type Request = command(Command) | query(Query)
-pub type Command = set(Setting) | post(Draft)
+pub type Command = set(Setting) | post(Draft) | withdraw(PostId)
 pub type Query = timetable | needs | when(PostId)
 
 // A connection's first line. `seen` is how much of its inbox the client already has, or none if it
@@ -48,11 +48,12 @@ fn parse_text(text: Str) -> Request fails Rejection {
       :command(:post(parse_draft(none, when, topic, after_words(text, 3))))
     ["REPLY", id, when, topic, ..] =>
       :command(:post(parse_draft(parse_id(id), when, topic, after_words(text, 4))))
+    ["WITHDRAW", id] => :command(:withdraw(parse_id(id)))
     ["TIMETABLE"] => :query(:timetable)
     ["NEEDS"] => :query(:needs)
     ["WHEN", id] => :query(:when(parse_id(id)))
     ["START" | "DAY" | "DROP" | "HOLD" | "EID", ..] => fail Rejection.usage
-    ["POST" | "REPLY" | "TIMETABLE" | "NEEDS" | "WHEN", ..] => fail Rejection.usage
+    ["POST" | "REPLY" | "WITHDRAW" | "TIMETABLE" | "NEEDS" | "WHEN", ..] => fail Rejection.usage
     else => fail Rejection.unknown
   }
 }

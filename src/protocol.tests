@@ -5,20 +5,20 @@ test "a row reads back as it was written" (row: Row) {
 test "no line panics the parser" (line: List<u8>, words: List<Text>) {
   _ = parse(line) catch _ {}
   _ = parse_hello(line) catch _ {}
-  for command in ["START", "DAY", "DROP", "EID", "POST", "REPLY"] {
+  for command in ["START", "DAY", "DROP", "EID", "POST", "REPLY", "WITHDRAW"] {
     _ = parse("{command} {words.join(" ")}") catch _ {}
   }
 }
 
 const verbs: List<Text> = [
-  "START", "DAY", "DROP", "HOLD", "EID", "POST", "REPLY", "TIMETABLE", "NEEDS", "WHEN",
+  "START", "DAY", "DROP", "HOLD", "EID", "POST", "REPLY", "WITHDRAW", "TIMETABLE", "NEEDS", "WHEN",
 ]
 
 // That's the refusal that closes a connection.
 test "a line is unknown just when it doesn't begin with a command, whatever its bytes" (
   rest: List<u8>,
 ) {
-  line = concat([each("", "EAT ", "POST now chat ", "HOLD ", "EID "), rest])
+  line = concat([each("", "EAT ", "POST now chat ", "HOLD ", "EID ", "WITHDRAW "), rest])
   is_unknown = {
     _ = parse(line)
     false

@@ -27,6 +27,9 @@ pub ReleaseIndexes is store.Indexes<CopyKey, Release> {
 // as there's none for that time, so the mere passing of a missing day releases nothing.
 pub data Held { since: Moment? }
 
+// A copy that its sender took back while it was held.
+pub data Withdrawal { at: Moment }
+
 // When to look at a reader's held copies again. None of them is due any earlier.
 pub data Alarm { at: Moment }
 pub data AlarmIndexes { rings: store.Due }
@@ -49,6 +52,7 @@ pub type State {
   pub posts: store.Table<PostId, Post, store.InMemory, PostIndexes> = store.Table(),
   pub held: store.Table<CopyKey, Held> = store.Table(),
   pub released: store.Table<CopyKey, Release, store.InMemory, ReleaseIndexes> = store.Table(),
+  pub withdrawn: store.Table<CopyKey, Withdrawal> = store.Table(),
   pub alarms: store.Table<Name, Alarm, store.InMemory, AlarmIndexes> = store.Table(),
 }
 
@@ -67,11 +71,15 @@ pub State is saved_state.Stored {
       tx.keeps_rule("a copy is never released again or taken back", releases_are_final)
     proved require kept_releases_are_final
 
-    none_is_lost = after.held.all_changes(before.held, (key, _, _) => {
-      after.held.has(key) != after.released.has(key)
-    })
+    withdrawals_are_final = after.withdrawn.all_old_rows(before.withdrawn, _ => false)
+    kept_withdrawals_are_final =
+      tx.keeps_rule("a withdrawal is never undone", withdrawals_are_final)
+    proved require kept_withdrawals_are_final
 
-    tx.guard_rule("a copy is held until it's released, and no longer", none_is_lost)
+    none_is_lost = after.held.all_changes(before.held, (key, _, _) => after.has_one_fate(key))
+      and after.released.all_changes(before.released, (key, _, _) => after.has_one_fate(key))
+      and after.withdrawn.all_changes(before.withdrawn, (key, _, _) => after.has_one_fate(key))
+    tx.guard_rule("a copy is just one of held, released and withdrawn", none_is_lost)
 
     all_are_due =
       after.released.all_changes(before.released, (key, _, _) => after.is_due(key, tx.now))
@@ -127,7 +135,12 @@ pub fn State.unmet_need(self, key: CopyKey, schedule: Schedule) -> Need? {
   if schedule.due(@post(key.1), try held.since) is :waiting(need) { need } else { none }
 }
 
+// A withdrawn copy doesn't count.
 pub fn State.has_copy(self, key: CopyKey) -> Bool { @held.has(key) or @released.has(key) }
+
+fn State.has_one_fate(self, key: CopyKey) -> Bool {
+  Int(@held.has(key)) + Int(@released.has(key)) + Int(@withdrawn.has(key)) == 1
+}
 
 // Whether this is the next post, and each of the family has a copy, unless it answers a post that
 // they have no copy of. An ordinary post has gone out at once.

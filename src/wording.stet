@@ -26,6 +26,7 @@ pub fn status_words(status: Status) -> Text {
     :released(at) => "released {utc(at)}"
     :due(at) => "due {utc(at)}"
     :waiting(need) => "waiting {need_word(need)}"
+    :withdrawn => "withdrawn"
   }
 }
 
