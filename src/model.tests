@@ -44,6 +44,7 @@ type Step =
   | forget_eid(Seat)
   | post(Seat, Address, is_food: Bool)
   | reply(Seat, back: Small, Address, is_food: Bool)
+  | withdraw(back: Small, is_by_sender: Bool)
   | pass(Hours)
   | reach(Seat, Event, minutes: Nudge)
   | outage(Hours)
@@ -73,10 +74,10 @@ fn World.now(self) -> Int { @broker.now.seconds() / 60 }
 
 fn World.day(self, weekday: Weekday) -> Int { @first_fast + @week.skipped + weekday }
 
-// A change of settings takes back what senders were told about that household.
+// A change of settings takes back what senders were told about that household's held copies.
 fn World.set(edit self, seat: Seat, line: Str) {
   expect @broker.ask(@homes[seat].name(), line) == ["OK"]
-  @told.retain((key, _) => key.0 != seat)
+  @told.retain((key, words) => key.0 != seat or words == "withdrawn")
   @run_plain_until(@now())
   for home in @homes {
     expect @broker.ask(home.name(), "TIMETABLE") == home.listing()
@@ -125,6 +126,28 @@ fn World.send(edit self, sender: Seat, parent: Int?, address: Address, is_food: 
   @run_plain_until(@now())
 }
 
+// It takes back what this sender was told of their own posts from this one on, and nothing else.
+fn World.withdraw(edit self, id: Int, is_by_sender: Bool) {
+  sender = @sent[id - 1].sender
+  if not is_by_sender {
+    expect @broker.ask(@homes[(sender + 1) % family_size].name(), "WITHDRAW {id}") fails :sender
+    return
+  }
+
+  name = @homes[sender].name()
+  reply = @broker.ask(name, "WITHDRAW {id}")
+  expect reply == @broker.ask(name, "WHEN {id}")
+  for edit mailbox in @mailboxes { mailbox.withdraw(id) }
+
+  for own in id..=@sent.size {
+    if @sent[own - 1].sender != sender { continue }
+    lines = @broker.ask(name, "WHEN {own}")
+    for seat, home in @homes {
+      if lines.has("COPY {own} {home.name()} withdrawn") { @told[(seat, own)] = "withdrawn" }
+    }
+  }
+}
+
 fn World.play(edit self, step: Step) {
   match step {
     :start(seat, is_late, is_short) => @start(seat, @first_fast + Int(is_late), is_short)
@@ -152,6 +175,9 @@ fn World.play(edit self, step: Step) {
     :reply(seat, back, address, is_food) => if back < @sent.size {
       @send(seat, @sent.size - back, address, is_food)
     }
+    :withdraw(back, is_by_sender) => if back < @sent.size {
+      @withdraw(@sent.size - back, is_by_sender)
+    }
     :pass(hours) => @run_until(@now() + hours * hour)
     :reach(seat, event, minutes) => {
       var day = @now() / whole_day - 1
@@ -160,7 +186,7 @@ fn World.play(edit self, step: Step) {
       @run_until(@homes[seat].minute(day, event) + minutes)
     }
     :outage(hours) => {
-      @told.retain((_, words) => words.starts_with("waiting"))
+      @told.retain((_, words) => words.starts_with("waiting") or words == "withdrawn")
       @broker.now += 1h * hours
       @run_until(@now())
     }
@@ -190,13 +216,15 @@ fn World.compare_with_plain(edit self) {
     var needs = Map<Text, Int>()
     for index, outcome in mailbox.outcomes(home, @now()) {
       words = match outcome {
-        :at(minute) if minute <= @now() => "released {utc_word(minute)}"
-        :at(minute) => "due {utc_word(minute)}"
-        :waiting(need) => "waiting {need}"
+        :kept(:at(minute)) if minute <= @now() => "released {utc_word(minute)}"
+        :kept(:at(minute)) => "due {utc_word(minute)}"
+        :kept(:waiting(need)) => "waiting {need}"
+        :lost(:withdrawn) => "withdrawn"
+        :lost(:left_out) => continue
       }
 
       replies[index].push("COPY {index + 1} {home.name()} {words}")
-      if outcome is :waiting(need) { needs.increment(need) }
+      if outcome is :kept(:waiting(need)) { needs.increment(need) }
     }
 
     // A reader is asked for just what their senders are told that they're waiting for.
@@ -223,8 +251,17 @@ fn World.check(edit self) {
   for id in 1..=@sent.size {
     lines = @broker.ask(@homes[@sent[id - 1].sender].name(), "WHEN {id}")
     for seat in 0..family_size {
-      words = lines[seat].trim_prefix("COPY {id} {@homes[seat].name()} ")
+      prefix = "COPY {id} {@homes[seat].name()} "
+      line = lines.first_where(found => found.starts_with(prefix)) else {
+        expect @is_below_a_withdrawal(seat, id) and not @told.has((seat, id))
+        continue
+      }
+
+      words = line.trim_prefix(prefix)
       expect words.starts_with("released") == @arrived.has((seat, id))
+
+      // A copy is withdrawn for good, and only by its own sender's request.
+      expect (words == "withdrawn") == (@told.get((seat, id)) == "withdrawn")
 
       // Nothing is overdue, and a time that was given still stands.
       if words.strip_prefix("due ") is some(at) {
@@ -243,6 +280,11 @@ fn World.check(edit self) {
       if words.strip_prefix("waiting day:") is some(date) { @check_wait(seat, id, date) }
     }
   }
+}
+
+fn World.is_below_a_withdrawal(self, seat: Seat, id: Int) -> Bool {
+  parent = @sent[id - 1].parent else return false
+  @told.get((seat, parent)) == "withdrawn" or @is_below_a_withdrawal(seat, parent)
 }
 
 // Unless a reply is addressed to a day, it doesn't wait for one that's over before its turn comes.
@@ -315,6 +357,39 @@ test "the rules hold, whatever the family does" (
   for step in steps { world.play(step) }
 
   for _ in 0..8 { world.play(:pass(14)) }
+}
+
+// A reply by any household, or a withdrawal by a post's sender.
+type Turn = answer(Seat, back: Small, Address) | take_back(Small)
+
+// Drawn weeks seldom withdraw a post that has replies behind it. Here the first household has the
+// first post at once, and it's due for the second and waiting for the third.
+test "the rules hold when posts are withdrawn from a thread" (
+  city: City,
+  sender: Seat,
+  turns: [Turn; 10],
+  steps: [Step; 6],
+) {
+  set_time_limit(120s)
+  var world = World(:ordinary, :first, city)
+  for seat in 1..family_size { world.play(:hold(seat, true)) }
+
+  world.play(:start(1, false, false))
+  for weekday in 0..=4 { world.play(:supply(1, weekday, :printed)) }
+
+  world.play(:pass(12))
+  world.play(:reach(1, :dawn, 1))
+  world.play(:post(sender, :now, true))
+  for turn in turns {
+    world.play(match turn {
+      :answer(seat, back, address) => :reply(seat, back % world.sent.size, address, false)
+      :take_back(back) => :withdraw(back, true)
+    })
+  }
+
+  for step in steps { world.play(step) }
+
+  for seat in 0..family_size { world.play(:hold(seat, false)) }
 }
 
 // Each household has Eid greetings waiting. The second spell begins just before new ones become

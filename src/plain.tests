@@ -23,14 +23,42 @@ pub data Sent { sender: Int, at: Int, occasion: Occasion, is_food: Bool, parent:
 
 pub type Answer = at(Int) | waiting(Text)
 
-data Copied { post: Sent, since: Int? = none, released: Int? = none }
+// A reply is left out for a reader who was never going to get the post that it answers.
+pub type Loss = withdrawn | left_out
+
+pub type Outcome = kept(Answer) | lost(Loss)
+
+data Copied { post: Sent, since: Int? = none, released: Int? = none, loss: Loss? = none }
+
+fn Copied.is_held(self) -> Bool { @released is none and @loss is none }
 
 // Post 1's copy is the first in `copies`. `inbox` has the ids of those that were released.
 pub type Mailbox { copies: List<Copied> = [], pub readonly inbox: List<Int> = [] }
 
 pub fn Mailbox.new() -> Mailbox { Mailbox {} }
 
-pub fn Mailbox.add(edit self, post: Sent) { @copies.push(Copied { post }) }
+pub fn Mailbox.add(edit self, post: Sent) {
+  is_left_out = post.parent is some(parent) and @copies[parent - 1].loss is not none
+  @copies.push(Copied { post, loss: if is_left_out { :left_out } else { none } })
+}
+
+pub fn Mailbox.withdraw(edit self, id: Int) {
+  target = copy @copies[id - 1]
+  if not target.is_held() { return }
+
+  var going = List<Int>()
+  for index, held in @copies {
+    if not (held.is_held() and @leads_back_to(index + 1, id)) { continue }
+    if held.post.sender != target.post.sender { return }
+    going.push(index)
+  }
+
+  for index in going { @copies[index].loss = :withdrawn }
+}
+
+fn Mailbox.leads_back_to(self, from: Int, id: Int) -> Bool {
+  from == id or (@copies[from - 1].post.parent is some(parent) and @leads_back_to(parent, id))
+}
 
 // Releases each copy that falls due between these two minutes.
 pub fn Mailbox.run(edit self, home: Home, from: Int, until: Int) {
@@ -39,7 +67,7 @@ pub fn Mailbox.run(edit self, home: Home, from: Int, until: Int) {
     var next = until + 1
     for index in 0..@copies.size {
       held = @copies[index]
-      if held.released is not none { continue }
+      if not held.is_held() { continue }
       if held.since is some(since) and due(home, held.post, since) is :waiting(_) { continue }
       if held.post.parent is some(parent) and not @inbox.has(parent) { continue }
 
@@ -58,18 +86,20 @@ pub fn Mailbox.run(edit self, home: Home, from: Int, until: Int) {
 }
 
 // What will have become of each copy in a year, if the reader changes nothing.
-pub fn Mailbox.outcomes(take self, home: Home, now: Int) -> List<Answer> {
+pub fn Mailbox.outcomes(take self, home: Home, now: Int) -> List<Outcome> {
   @run(home, now, now + 365 * whole_day)
 
-  var answers = List<Answer>()
+  var answers = List<Outcome>()
   for each_copy in @copies {
     answers.push(
-      if each_copy.released is some(at) {
-        :at(at)
+      if each_copy.loss is some(loss) {
+        :lost(loss)
+      } else if each_copy.released is some(at) {
+        :kept(:at(at))
       } else if each_copy.post.parent is some(parent) and not @inbox.has(parent) {
         answers[parent - 1]
       } else {
-        due(home, each_copy.post, each_copy.since else panic("it has had its turn"))
+        :kept(due(home, each_copy.post, each_copy.since else panic("it has had its turn")))
       }
     )
   }
