@@ -420,6 +420,121 @@ test "an Eid, a start date and a reply all at once bring each post once, in orde
   })
 }
 
+// ## Withdrawing
+
+// Jakarta stays signed in, and London doesn't.
+fn post_in_last_days(line: Str) {
+  for name in ["london", "jakarta"] { _ = send(name, hello(name)) }
+  for (name, setting) in last_days { expect send(name, setting) == "OK" }
+
+  close("london")
+  set_clock("03-08 12:00")
+  _ = send("jakarta", line)
+}
+
+const all_withdrawn =
+  "COPY 1 jakarta withdrawn\nCOPY 1 lagos withdrawn\nCOPY 1 london withdrawn\nOK 1"
+
+test "a withdrawal survives a restart, and the post's id isn't used again" {
+  with_broker(() => {
+    post_in_last_days("POST sunset:last chat Wrong name")
+    expect send("jakarta", "WITHDRAW 1") == all_withdrawn
+
+    power_loss()
+    start([])
+    expect send("sender", hello("jakarta")) == "OK jakarta 0"
+    expect send("reader", hello("london")) == "OK london 0"
+    for line in ["WHEN 1", "WITHDRAW 1"] { expect send("sender", line) == all_withdrawn }
+
+    set_clock("03-10 00:00")
+    message = "MSG 1 2 jakarta 2027-03-10T00:00:00Z - now chat Salaam"
+    expect send("sender", "POST now chat Salaam").ends_with("OK 2\n{message}")
+    expect receive("reader") == message
+  })
+}
+
+test "a released copy stays, though its reader hasn't connected to fetch it" {
+  with_broker(() => {
+    post_in_last_days("POST sunset:30 chat Last one")
+    set_clock("03-09 17:55")
+    wait(5m)
+    expect send("jakarta", "WITHDRAW 1").lines() == [
+      "COPY 1 jakarta withdrawn",
+      "COPY 1 lagos withdrawn",
+      "COPY 1 london released 2027-03-09T17:55:00Z",
+      "OK 1",
+    ]
+    expect send("reader", hello("london"))
+      == "OK london 0\nMSG 1 1 jakarta 2027-03-08T12:00:00Z - sunset:30 chat Last one"
+  })
+}
+
+test "a refused withdrawal leaves the connection open" {
+  with_broker(() => {
+    post_in_last_days("POST sunset:last chat Nearly there")
+    expect send("jakarta", "WITHDRAW 2").starts_with("ERR sender")
+    for line in ["WITHDRAW", "WITHDRAW one", "WITHDRAW 1 london"] {
+      expect send("jakarta", line).starts_with("ERR usage")
+    }
+
+    expect send("jakarta", "WHEN 1").contains("COPY 1 london due 2027-03-09T17:55:00Z")
+  })
+}
+
+test "whatever fails, a post and its reply are withdrawn together or not at all, and as was told" {
+  with_broker(() => {
+    post_in_last_days("POST sunset:last chat Dinner\nREPLY 1 now chat Here")
+    reply = simulate(() => send("jakarta", "WITHDRAW 1"))
+
+    power_loss()
+    start([])
+    set_clock("03-09 18:00")
+    wait(5s)
+    inboxes = ["london", "jakarta"].map(name => last_words(send("{name}-again", hello(name))))
+    is_withdrawn = send("jakarta-again", "WHEN 1") == all_withdrawn
+    expect is_withdrawn or not reply.contains("withdrawn")
+    expect inboxes.all(inbox => inbox == if is_withdrawn { [] } else { ["Dinner", "Here"] })
+  })
+}
+
+test "nobody hears of a withdrawal that's still being saved, even by sending it again" {
+  with_broker(() => {
+    post_in_last_days("POST sunset:last chat Wrong name")
+    _ = send("tablet", hello("jakarta"))
+    set_disk_fault(:slow(700ms))
+    _ = write_bytes("jakarta", "WITHDRAW 1\n", 100ms)
+    heard = write_bytes("tablet", "WHEN 1\nWITHDRAW 1\n", 100ms).bytes()
+    expect not heard.contains("withdrawn")
+    expect receive("tablet").ends_with(all_withdrawn)
+  })
+}
+
+test "a withdrawal, a sunset, a reply and the end of a hold all at once leave the sender told right" {
+  with_broker(() => {
+    post_in_last_days("POST now food Dinner")
+    for (device, name) in [("reader", "london"), ("tablet", "london"), ("lagos", "lagos")] {
+      _ = send(device, hello(name))
+    }
+
+    set_clock("03-08 17:52")
+    wait(utc("03-08 17:53") - Moment.from_ms(checkpoint().at) - 2ms)
+
+    requests = [
+      ("jakarta", "WITHDRAW 1"),
+      ("tablet", "HOLD off"),
+      ("lagos", "REPLY 1 now chat Coming"),
+    ]
+    replies = simulate(only: [], () => tasks.map(requests, ((name, line)) => {
+      wait(1ms * Sim.below(4))
+      send(name, line)
+    }))
+
+    is_withdrawn = replies[0].contains("COPY 1 london withdrawn")
+    expect replies[2].contains("COPY 2 london") == not is_withdrawn
+    expect last_words(receive("reader")) == if is_withdrawn { [] } else { ["Dinner", "Coming"] }
+  })
+}
+
 // ## Tokens
 
 // Starts the broker with this value of HOUSEHOLDS. The scenario gets a checkpoint from before that.
