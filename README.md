@@ -128,3 +128,4 @@ Random weeks also compare the broker with a plain version of it. They have three
 - All posts are kept, even withdrawn ones, on disk and in memory. One client at its quota can add 40 MB a day. Near its memory limit (`STET_MEMORY`, or else the machine's), the broker answers new posts with `ERR full`, and keeps the rest of its room for releasing those that it holds.
 - A thread has no limit. A reply or a `WHEN` takes time for each held post above it and each reader, about 0.1 s for 2,500 posts and 12 readers, and other requests wait meanwhile.
 - If a `POST` gets `ERR unsure` or no reply, it may have been saved, and sending it again makes a second post.
+- A `WITHDRAW` that takes over 1,000 copies, counting your replies, is saved in batches. If it gets `ERR unsure` or no reply, only some may be withdrawn, so send it again.

@@ -8,8 +8,8 @@ import ./rejection { Rejection }
 import ./state { State }
 import ./withdrawal
 
-// Returns the reply.
-pub fn run(edit state: State, caller: Name, command: Command, family: [Name], now: Moment) -> Text
+// Returns the reply, or none if it has done a batch of the work, and has to be run again.
+pub fn run(edit state: State, caller: Name, command: Command, family: [Name], now: Moment) -> Text?
     fails Rejection {
   // A household's timetable only changes by a setting of its own.
   claim every name: Name {
@@ -47,7 +47,7 @@ pub fn run(edit state: State, caller: Name, command: Command, family: [Name], no
       queries.list_copies(state, id, family, now)
     }
     :withdraw(id) => {
-      withdrawal.withdraw(edit state, caller, id, now)
+      if not withdrawal.withdraw(edit state, caller, id, now) { return none }
       queries.list_copies(state, id, family, now)
     }
   }

@@ -9,8 +9,9 @@ import ./state { Alarm, CopyKey, Held, Release, State, new_copy_moves_no_other }
 // This keeps one runaway client from quickly filling the broker.
 const max_posts_per_day = 5_000
 
-// A longer backlog is released in several changes, so that other writers don't wait for all of it.
-const max_batch_size = 1_000
+// More copies than this are released or withdrawn in several changes, so that other writers don't
+// wait for all of them.
+pub const max_batch_size = 1_000
 
 // A post within the quota is accepted, unless it answers one that its sender can't have seen.
 pub spec fn is_acceptable(state: State, sender: Name, draft: Draft, now: Moment) -> Bool {

@@ -59,7 +59,7 @@ pub fn Broker.ask(edit self, caller: Name, line: Str) -> ignorable List<Text> {
       var draft = copy @state
       text = commands.run(edit draft, caller, command, @family, @now)
       @commit(draft)
-      text
+      text else return @ask(caller, line)
     }
   }
 

@@ -497,6 +497,22 @@ test "whatever fails, a post and its reply are withdrawn together or not at all,
   })
 }
 
+test "a withdrawal that's only partly saved isn't said to have changed nothing" {
+  set_time_limit(120s)
+  with_broker(() => {
+    post_in_last_days("POST sunset:last chat Dinner")
+    for _ in 0..340 { _ = write_bytes("jakarta", "REPLY 1 now chat More\n", 10ms) }
+
+    set_disk_fault(:slow(700ms))
+    _ = write_bytes("jakarta", "WITHDRAW 1\n", 100ms)
+    set_disk_fault(:full)
+    expect receive("jakarta").starts_with("ERR unsure")
+
+    set_disk_fault(:ok)
+    expect send("jakarta", "WITHDRAW 1") == all_withdrawn
+  })
+}
+
 test "nobody hears of a withdrawal that's still being saved, even by sending it again" {
   with_broker(() => {
     post_in_last_days("POST sunset:last chat Wrong name")

@@ -7,7 +7,7 @@ import server/listener
 import server/rules
 import ./commands
 import ./household { Name }
-import ./protocol
+import ./protocol { Command }
 import ./queries
 import ./rejection { Rejection }
 import ./state { database }
@@ -61,13 +61,10 @@ pub fn handle_connection(edit connection: listener.Connection, family: Family) {
     line = read_line_or_news(edit connection, session) else continue
     if line.trim().is_empty() { continue }
 
-    reply = respond(session.caller, line, family.names) catch e {
-      match e {
-        // The client may be speaking another protocol, so its later lines mustn't run as commands.
-        Rejection(:unknown) => return connection.send(refusal(:unknown))
-        Rejection(reason) => refusal(reason)
-        error.Error(failure) => report_failed_save(failure)
-      }
+    reply = respond(session.caller, line, family.names) catch reason {
+      // The client may be speaking another protocol, so its later lines mustn't run as commands.
+      if reason is :unknown { return connection.send(refusal(reason)) }
+      refusal(reason)
     }
 
     connection.send(reply)
@@ -146,9 +143,25 @@ fn respond(caller: Name, line: [u8], family: [Name]) -> Text {
   match protocol.parse(line) {
     :query(query) => queries.run(database.state(), caller, query, family, Clock.now())
     :command(:post(_)) if not has_room_for_posts() => fail Rejection.full
-    :command(command) => database.change(rules.no_caller(), (state, tx) => {
+    :command(command) => save(caller, command, family)
+  }
+}
+
+// Each command is one change, except that withdrawing a long thread takes several.
+fn save(caller: Name, command: Command, family: [Name]) -> Text {
+  var is_partly_saved = false
+  loop {
+    reply = database.change(rules.no_caller(), (state, tx) => {
       commands.run(edit state, caller, command, family, tx.now)
-    })
+    }) catch error.Error(failure) {
+      Log.line("can't save a change: {failure}")
+      return refusal(
+        if failure.had_no_effect() and not is_partly_saved { :unsaved } else { :unsure }
+      )
+    }
+
+    if reply is some(text) { return text }
+    is_partly_saved = true
   }
 }
 
@@ -159,11 +172,6 @@ fn has_room_for_posts() -> Bool {
 }
 
 fn refusal(reason: Rejection) -> Text { "ERR {reason.name} {reason.advice}\n" }
-
-fn report_failed_save(failure: error.Error) -> Text {
-  Log.line("can't save a change: {failure}")
-  refusal(if failure.had_no_effect() { :unsaved } else { :unsure })
-}
 
 pub fn send_goodbye(socket: net.Conn, reason: listener.EndReason) {
   match reason {

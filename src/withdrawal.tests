@@ -143,6 +143,21 @@ test "a sender's own replies go with a withdrawn copy, for that reader alone" {
   broker.expect_at("03-08 17:53", "london", ["Dates"])
 }
 
+test "a long thread is withdrawn in batches, from its newest reply back" {
+  var broker = with_invitation()
+  for line in ["REPLY 1 now chat At ours", "REPLY 2 now chat At six"] {
+    broker.ask("jakarta", line)
+  }
+
+  expect not withdraw(edit broker.state, "jakarta", PostId(1), broker.now, batch_size: 2)
+  if each(false, true) {
+    broker.expect_at("03-08 17:53", "london", ["Dinner"])
+  } else {
+    expect withdraw(edit broker.state, "jakarta", PostId(1), broker.now, batch_size: 1)
+    broker.expect_at("03-08 17:53", "london", [])
+  }
+}
+
 test "a copy stays while another household's reply is held behind it, and so do those between" {
   var broker = with_invitation()
   broker.ask("jakarta", "REPLY 1 now chat At ours")

@@ -1,6 +1,7 @@
 // Runs the built broker on real sockets and a real disk. One household sends a whole day's quota of
 // the longest posts, which another holds. The broker is killed, and none is lost or repeated.
-// Then a broker with little memory is filled up, and still has to release all that it accepted.
+// Then a broker with little memory is filled up, and still has to release all that it accepted,
+// or let it be withdrawn.
 import exec
 import net
 import settings
@@ -141,6 +142,30 @@ fn check_full(port: net.Port, family_size: Size, name_size: Size, text_size: Siz
   stop_broker(broker)
 }
 
+// One household fills the broker with a thread that everyone holds, and then takes it all back.
+fn check_withdrawal(port: net.Port, family_size: Size, name_size: Size) {
+  family = List.filled_by(family_size, index => index.zero_pad(name_size))
+  broker = start_broker(port, family, "withdrawn-{family_size}-{name_size}", "32M")
+  var sender = Client(port, family[0], 0), accepted = 0
+  loop {
+    sender.send(if accepted == 0 { "POST eid chat x" } else { "REPLY 1 now chat x" })
+    if sender.next_line().starts_with("ERR full") { break }
+    accepted += 1
+    for _ in family[1..] { sender.read("COPY {accepted} ") }
+
+    sender.read("OK {accepted}")
+  }
+
+  for (verb, id) in [("WITHDRAW", 1), ("WHEN", accepted)] {
+    sender.send("{verb} {id}")
+    for name in family { sender.read("COPY {id} {name} withdrawn") }
+
+    sender.read("OK {id}")
+  }
+
+  stop_broker(broker)
+}
+
 fn main() {
   port = settings.port("PORT") else panic("PORT isn't set")
   check_kill(port)
@@ -151,4 +176,7 @@ fn main() {
   check_full(port, family_size: 4, name_size: 64, text_size: 1_000)
   check_full(port, family_size: 40, name_size: 2, text_size: 1)
   check_full(port, family_size: 40, name_size: 64, text_size: 1)
+
+  check_withdrawal(port, family_size: 12, name_size: 8)
+  check_withdrawal(port, family_size: 40, name_size: 64)
 }
