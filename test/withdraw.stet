@@ -1,0 +1,34 @@
+// A broker with little memory is filled up, and still has to let its posts be withdrawn.
+import net
+import settings
+import ./broker { Client, start_broker, stop_broker }
+
+// One household fills the broker with a thread that everyone holds, and then takes it all back.
+fn check_withdrawal(port: net.Port, family_size: Size, name_size: Size) {
+  family = List.filled_by(family_size, index => index.zero_pad(name_size))
+  broker = start_broker(port, family, "withdrawn-{family_size}-{name_size}", "32M")
+  var sender = Client(port, family[0], 0), accepted = 0
+  loop {
+    sender.send(if accepted == 0 { "POST eid chat x" } else { "REPLY 1 now chat x" })
+    if sender.next_line().starts_with("ERR full") { break }
+    accepted += 1
+    for _ in family[1..] { sender.read("COPY {accepted} ") }
+
+    sender.read("OK {accepted}")
+  }
+
+  for (verb, id) in [("WITHDRAW", 1), ("WHEN", accepted)] {
+    sender.send("{verb} {id}")
+    for name in family { sender.read("COPY {id} {name} withdrawn") }
+
+    sender.read("OK {id}")
+  }
+
+  stop_broker(broker)
+}
+
+fn main() {
+  port = settings.port("PORT") else panic("PORT isn't set")
+  check_withdrawal(port, family_size: 12, name_size: 8)
+  check_withdrawal(port, family_size: 40, name_size: 64)
+}
