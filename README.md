@@ -97,16 +97,20 @@ From then, if your hold is on, food that would otherwise be released waits, what
 - Nobody's request is run until the server library has accepted their token, and then it's run as that token's household. What's run is the request that was parsed from the line just read, for all the households that the broker started with.
 - A setting changes just what it names, for the household that sent it, except that `EID` sets the month's length, and `START` forgets an Eid that no longer follows the last fast. No other request, and no release of held posts, changes a timetable or an Eid.
 - A household's Eid is always the day after its last fast. Unless it can't be saved, a well-written `EID` is refused just when it isn't 29 or 30 days after a start date that they've given, and then their settings stay as they were.
-- Once the broker has found room for it, a post within the quota is accepted, unless it answers one that its sender can't have seen. Each household gets a copy, apart from those with no copy of the post that it answers. A `POST now chat` is released to all of them at once.
+- Once the broker has found room for it, a post within the quota is accepted, unless it answers one that its sender can't have seen. Each household gets a copy, apart from those whose copy of the post that it answers was withdrawn, or who never had one. A `POST now chat` is released to all of them at once.
+- Unless it can't be saved, a well-written `WITHDRAW` is refused just when the post isn't the caller's. It only withdraws the caller's own held copies, of that post and of the replies behind it. No other request, and no release of held posts, withdraws any. Once it's done, a copy of that post is only still held if another household's reply is held behind it.
+- A sender is told that a copy is withdrawn just when it is.
 - A sender is never told that a copy is waiting for a start date, a day or an Eid that its reader has supplied, unless food that the reader holds has met that start date's lapse.
 
 **Of every change to the saved data:**
 - A copy is only released when it's due, and a reply only after the post that it answers.
+- A withdrawn copy stays withdrawn, and is never in its reader's inbox.
 - No food post is released to a reader whose hold is on and whose start date has lapsed, or who has none.
 - No Eid greeting is released to a reader before they've given their Eid, before the time that they gave, or before the sunset in their own row for their last day.
-- A held copy is never dropped. A copy is never put in an inbox twice, renumbered or taken back, and a post is never changed.
+- A copy is held until it's released or withdrawn. It's never put in an inbox twice, renumbered or taken out of one, and a post is never changed.
+- No reply is left held behind a copy that's withdrawn.
 - A reply is only marked as having met a missing day once its reader has the post that it answers, and from that time.
-- If a sender is told a time, the reader has an alarm that's set for no later, give or take 1 ms. That time stands until the alarm rings, and no change moves it or releases the copy at another time, unless it changes that reader's settings. When the alarm is dealt with, every copy whose time has come is released, or else a full batch is and it's set again for 1 ms later.
+- If a sender is told a time, the reader has an alarm that's set for no later, give or take 1 ms. That time stands until the alarm rings, and no change moves it or releases the copy at another time, unless it changes that reader's settings or withdraws that very copy. When the alarm is dealt with, every copy whose time has come is released, or else a full batch is and it's set again for 1 ms later.
 
 **On a connection:**
 - The `MSG` lines that are handed to it are its own household's inbox entries, in order from the number in its `HELLO`, with no gap or repeat.
@@ -116,16 +120,16 @@ From then, if your hold is on, food that would otherwise be released waits, what
 - Those about saved data start from an empty broker, and follow each change. They don't cover files that something else has edited.
 - They take the store's word for what its tables do, and say nothing of a request that panics, which saves nothing. Working out a due time from a timetable is proved to end, and never to panic.
 
-The first four rules about saved data are also checked on every change, which isn't saved if one fails.
+The first five rules about saved data are also checked on every change, which isn't saved if one fails.
 
 ### What's only tested
-That covers reading `HOUSEHOLDS`, that every token it accepts can sign in, reading a request's line, where `HELLO … new` begins, reading the clock for `WHEN`, wording the replies and the `MSG` lines, `NEEDS` and `TIMETABLE`, ringing the alarms, waking a connection for a new post, keeping a held post's text out of replies, judging whether there's room for a post and for releasing what's held, and surviving crashes, full disks and a clock that's set back.
+That covers reading `HOUSEHOLDS`, that every token it accepts can sign in, reading a request's line, where `HELLO … new` begins, reading the clock for `WHEN`, wording the replies and the `MSG` lines, `NEEDS` and `TIMETABLE`, ringing the alarms, running a long `WITHDRAW`'s batches to the end, waking a connection for a new post, keeping a held post's text out of replies, judging whether there's room for a post and for releasing what's held, and surviving crashes, full disks and a clock that's set back.
 
-Random weeks also compare the broker with a plain version of it. They have three senders, offsets from -12:00 to +14:00 that include odd ones, times across midnight, outages, both ends of a month of 29 or 30 days, Eids that are given, moved and forgotten, and start dates that lapse.
+Random weeks also compare the broker with a plain version of it. They have three senders, offsets from -12:00 to +14:00 that include odd ones, times across midnight, outages, both ends of a month of 29 or 30 days, Eids that are given, moved and forgotten, posts that are withdrawn from threads, and start dates that lapse.
 
 ## What it leaves out
 - **If you fly far east, supply the new day first.** The broker takes it that a missing day doesn't run into the supplied days around it. If its dawn comes before the midnight that ends your last supplied day, you could be sent food in the first hours of your fast.
 - All posts are kept, even withdrawn ones, on disk and in memory. One client at its quota can add 40 MB a day. Near its memory limit (`STET_MEMORY`, or else the machine's), the broker answers new posts with `ERR full`, and keeps the rest of its room for releasing those that it holds.
-- A thread has no limit. A reply or a `WHEN` takes time for each held post above it and each reader, about 0.1 s for 2,500 posts and 12 readers, and other requests wait meanwhile.
+- A thread has no limit. A reply or a `WHEN` takes time for each held post above it and each reader, about 0.1 s for 2,500 posts and 12 readers, and other requests wait meanwhile. A `WITHDRAW` looks through all that's held, about 0.1 s for 5,000 posts and 12 readers.
 - If a `POST` gets `ERR unsure` or no reply, it may have been saved, and sending it again makes a second post.
 - A `WITHDRAW` that takes over 1,000 copies, counting your replies, is saved in batches. If it gets `ERR unsure` or no reply, only some may be withdrawn, so send it again.

@@ -5,7 +5,7 @@ import ./posts { Post }
 import ./protocol { Command }
 import ./queries
 import ./rejection { Rejection }
-import ./state { State }
+import ./state { CopyKey, State }
 import ./withdrawal
 
 // Returns the reply, or none if it has done a batch of the work, and has to be run again.
@@ -28,6 +28,23 @@ pub fn run(edit state: State, caller: Name, command: Command, family: [Name], no
 
   claim if succeeds and command is :post(draft) {
     state.has_published(old state, Post { sender: caller, sent: now, draft }, family)
+  }
+
+  // A copy is only withdrawn by the household that sent it, and by asking for that.
+  claim every key: CopyKey {
+    if (old state).is_valid() and state.withdrawn.has(key) and not (old state).withdrawn.has(key) {
+      state.posts.row(key.1)?.sender == caller
+        and command is :withdraw(id)
+        and withdrawal.is_in_thread(old state, key.0, key.1, id)
+    }
+  }
+
+  claim if command is :withdraw(id) { succeeds == ((old state).posts.row(id)?.sender == caller) }
+
+  claim if succeeds and result is not none and command is :withdraw(id) and (old state).is_valid() {
+    every reader: Name {
+      if state.held.has((reader, id)) { withdrawal.is_answered(old state, caller, reader, id) }
+    }
   }
 
   // These are what `State.rules` needs.

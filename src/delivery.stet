@@ -24,6 +24,7 @@ pub spec fn is_acceptable(state: State, sender: Name, draft: Draft, now: Moment)
 pub fn publish(edit state: State, sender: Name, draft: Draft, family: [Name], now: Moment) -> PostId
     fails Rejection {
   claim identical(state.households, (old state).households)
+  claim identical(state.withdrawn, (old state).withdrawn)
   claim state.follows_from(old state, now)
   claim if (old state).is_valid() and (old state).has_alarms(now) { state.has_alarms(now) }
 
@@ -46,6 +47,11 @@ pub fn publish(edit state: State, sender: Name, draft: Draft, family: [Name], no
     invariant every earlier in readers[..done] { state.has_copy((earlier, id)) }
     invariant if draft is Draft { parent: none, when: :now, topic: :chat, .. } {
       every earlier in readers[..done] { state.released.has((earlier, id)) }
+    }
+
+    prove if (old state).is_valid() { not state.withdrawn.has((reader, id)) }
+    prove if (old state).is_valid() and draft.parent is some(parent) {
+      state.has_copy((reader, parent))
     }
 
     spec midway = state
@@ -72,6 +78,8 @@ fn add_copy(edit state: State, reader: Name, id: PostId, now: Moment) {
   claim state.differs_only_in(old state, (reader, id))
   claim if (old state).is_valid()
       and Int(id) == state.posts.size()
+      and not state.withdrawn.has((reader, id))
+      and (if state.parent_of(id) is some(parent) { (old state).has_copy((reader, parent)) })
       and (old state).has_alarms(now) {
     state.has_alarms(now)
   }
@@ -86,6 +94,7 @@ fn add_copy(edit state: State, reader: Name, id: PostId, now: Moment) {
 // newer than its parent, so one pass releases a whole thread.
 pub fn settle(edit state: State, reader: Name, now: Moment, batch_size: Int = max_batch_size) {
   claim identical(state.households, (old state).households)
+  claim identical(state.withdrawn, (old state).withdrawn)
   claim state.follows_from(old state, now)
 
   // It sets this reader's alarm afresh, and disturbs nobody else's.

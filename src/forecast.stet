@@ -11,6 +11,9 @@ pub type Status = released(Moment) | due(Moment) | waiting(Need) | withdrawn
 pub fn status(state: State, reader: Name, id: PostId, now: Moment) -> Status? {
   claim (result is none) == not (state.has_copy((reader, id)) or state.withdrawn.has((reader, id)))
 
+  // A sender is told that a copy is withdrawn just when it is.
+  claim if state.is_valid() { (result == :withdrawn) == state.withdrawn.has((reader, id)) }
+
   // src/timeliness.stet proves that a copy is released at its `told_time`.
   claim if state.is_valid() and result is some(told) {
     match told {

@@ -96,6 +96,15 @@ pub State is saved_state.Stored {
       proved require if before.is_valid() { all_are_due }
       proved require if before.is_valid() { replies_follow }
 
+      // A copy that has been withdrawn is never in its reader's inbox.
+      proved require if before.is_valid() {
+        every key: CopyKey {
+          if before.withdrawn.has(key) or after.withdrawn.has(key) {
+            after.withdrawn.has(key) and not after.released.has(key)
+          }
+        }
+      }
+
       // Whatever releases it, held food only goes to a reader whose start date hasn't lapsed.
       proved require if before.is_valid() { after.held_food_had_a_start(before, tx.now) }
 
@@ -108,7 +117,8 @@ pub State is saved_state.Stored {
       // No change leaves a copy that has a due time without an alarm.
       proved require if before.is_valid() and before.has_alarms(tx.now) { after.has_alarms(tx.now) }
 
-      // Nor does one move a time that a sender was told, unless it changes the reader's settings.
+      // Nor does one move a time that a sender was told, unless it changes the reader's settings
+      // or withdraws that copy.
       proved require if before.is_valid() { after.keeps_to_schedule(before, tx.now) }
     }
   }

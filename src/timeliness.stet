@@ -64,7 +64,7 @@ pub spec fn State.told_time(self, reader: Name, id: PostId, now: Moment) -> Mome
 }
 
 // Unless its reader's settings have changed, each copy of an earlier post is as it was, or was due
-// now and has been released, or had no time and has begun to wait.
+// now and has been released, or had no time and has begun to wait, or has been withdrawn.
 pub spec fn State.keeps_to_schedule(self, earlier: State, now: Moment) -> Bool {
   every key: CopyKey {
     if identical(@households.row(key.0), earlier.households.row(key.0))
@@ -75,14 +75,16 @@ pub spec fn State.keeps_to_schedule(self, earlier: State, now: Moment) -> Bool {
       went_on_time = @released.row(key) is not none and earlier.own_time(key, now) == now
       began_to_wait =
         @released.row(key) is none and earlier.own_time(key, now) is none and not @is_timed(key)
+      was_withdrawn = earlier.held.has(key) and @withdrawn.has(key)
 
       @posts.row(key.1) == post
-        and (is_as_it_was or (had_its_turn and (went_on_time or began_to_wait)))
+        and (is_as_it_was or was_withdrawn or (had_its_turn and (went_on_time or began_to_wait)))
     }
   }
 }
 
-// A change leaves the told time alone. So if it releases a copy, that time is now.
+// A change leaves the told time alone, unless it withdraws that very copy. So if it releases a
+// copy, that time is now.
 pub proof fn no_change_moves_a_told_time(
   before: State,
   after: State,
@@ -90,13 +92,13 @@ pub proof fn no_change_moves_a_told_time(
   id: PostId,
   now: Moment,
 ) {
-  require before.is_valid() and after.keeps_to_schedule(before, now)
-  require before.posts.row(id) is not none
+  require before.is_valid() and after.is_valid() and after.keeps_to_schedule(before, now)
+  require before.posts.row(id) is not none and not after.withdrawn.has((reader, id))
   require identical(after.households.row(reader), before.households.row(reader))
   claim after.told_time(reader, id, now) == before.told_time(reader, id, now)
   decreases max(Int(id), 0)
 
-  if before.blocker((reader, id)) is some(parent) {
+  if before.held.has((reader, id)) and before.blocker((reader, id)) is some(parent) {
     no_change_moves_a_told_time(before, after, reader, parent, now)
   }
 }

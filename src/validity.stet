@@ -13,7 +13,7 @@ spec fn State.has_posts_in_order(self) -> Bool {
   }
 }
 
-// Each copy is of a real post, and is either held or has a place in its reader's inbox.
+// Each copy is of a real post, and is held, or has a place in its reader's inbox, or is withdrawn.
 pub spec fn State.is_valid(self) -> Bool {
   held_are_real = every key: CopyKey {
     if @held.row(key) is not none { @posts.row(key.1) is not none and @released.row(key) is none }
@@ -25,14 +25,37 @@ pub spec fn State.is_valid(self) -> Bool {
     }
   }
 
-  @has_posts_in_order() and held_are_real and released_are_numbered
+  withdrawn_are_gone = every key: CopyKey {
+    if @withdrawn.row(key) is not none { @posts.row(key.1) is not none and not @has_copy(key) }
+  }
+
+  @has_posts_in_order()
+    and held_are_real
+    and released_are_numbered
+    and withdrawn_are_gone
+    and @strands_no_reply()
 }
+
+// No reply is held behind a post that its reader will never get.
+spec fn State.strands_no_reply(self) -> Bool {
+  every key: CopyKey {
+    if @held.has(key) and @parent_of(key.1) is some(parent) { @has_copy((key.0, parent)) }
+  }
+}
+
+pub spec fn State.parent_of(self, id: PostId) -> PostId? { (try @posts.row(id)).draft.parent }
 
 pub proof fn new_state_is_valid() { claim State {}.is_valid() }
 
 spec fn State.keeps_releases_of(self, earlier: State) -> Bool {
   every key: CopyKey {
     if earlier.released.row(key) is some(release) { @released.row(key) == release }
+  }
+}
+
+spec fn State.keeps_withdrawals_of(self, earlier: State) -> Bool {
+  every key: CopyKey {
+    if earlier.withdrawn.row(key) is some(withdrawal) { @withdrawn.row(key) == withdrawal }
   }
 }
 
@@ -77,7 +100,7 @@ spec fn State.eid_greetings_waited(self, earlier: State, now: Moment) -> Bool {
 // Each step of a change keeps this true, so that the whole change meets `State.rules`.
 pub spec fn State.follows_from(self, earlier: State, now: Moment) -> Bool {
   none_is_lost = every key: CopyKey {
-    if earlier.has_copy(key) { @has_copy(key) }
+    if earlier.has_copy(key) { @has_copy(key) or @withdrawn.has(key) }
   }
 
   releases_were_fair = every key: CopyKey {
@@ -87,6 +110,7 @@ pub spec fn State.follows_from(self, earlier: State, now: Moment) -> Bool {
   }
 
   @keeps_releases_of(earlier)
+    and @keeps_withdrawals_of(earlier)
     and if earlier.is_valid() {
       @is_valid()
         and none_is_lost
@@ -117,6 +141,7 @@ pub proof fn new_copy_moves_no_other(
 pub spec fn State.differs_only_in(self, earlier: State, key: CopyKey) -> Bool {
   identical(@households, earlier.households)
     and identical(@posts, earlier.posts)
+    and identical(@withdrawn, earlier.withdrawn)
     and every other: CopyKey {
       if other != key {
         @held.row(other) == earlier.held.row(other)

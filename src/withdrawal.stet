@@ -5,6 +5,34 @@ import ./posts { PostId }
 import ./rejection { Rejection }
 import ./state { CopyKey, State, Withdrawal }
 
+// Whether a copy is held, and is of this post or of a reply that's held behind it.
+pub spec fn is_in_thread(state: State, reader: Name, link: PostId, id: PostId) -> Bool {
+  decreases max(Int(link), 0)
+
+  if not state.held.has((reader, link)) { return false }
+  if link == id { return true }
+  parent = state.parent_of(link) else return false
+  0 <= Int(parent) < Int(link) and is_in_thread(state, reader, parent, id)
+}
+
+// Whether another household's reply is held behind a reader's copy.
+pub spec fn is_answered(state: State, sender: Name, reader: Name, id: PostId) -> Bool {
+  any link: PostId {
+    is_in_thread(state, reader, link, id) and state.posts.row(link)?.sender != sender
+  }
+}
+
+// Whether each reply that's held behind one of these copies comes later in the list.
+spec fn has_replies_after(state: State, keys: [CopyKey]) -> Bool {
+  every i in 0..keys.size {
+    every reply: PostId {
+      if state.held.has((keys[i].0, reply)) and state.parent_of(reply) == keys[i].1 {
+        any j in i + 1..keys.size { keys[j] == (keys[i].0, reply) }
+      }
+    }
+  }
+}
+
 // Returns false if it stopped after a full batch, and has to be run again. Alarms are left alone,
 // since one that rings with nothing due is set again for the next copy.
 pub fn withdraw(
@@ -12,43 +40,143 @@ pub fn withdraw(
   sender: Name,
   id: PostId,
   now: Moment,
-  batch_size: Int = max_batch_size,
+  batch_size: Size = max_batch_size,
 ) -> Bool fails Rejection {
+  claim identical(state.households, (old state).households)
+  claim state.follows_from(old state, now)
+  claim if (old state).is_valid() and (old state).has_alarms(now) { state.has_alarms(now) }
+  claim succeeds == ((old state).posts.row(id)?.sender == sender)
+
+  // It only takes the sender's own copies, of this post and of the replies behind it.
+  claim every key: CopyKey {
+    if (old state).is_valid() and state.withdrawn.has(key) and not (old state).withdrawn.has(key) {
+      state.posts.row(key.1)?.sender == sender and is_in_thread(old state, key.0, key.1, id)
+    }
+  }
+
+  // Once it's done, a copy is only still held if another household's reply is behind it.
+  claim if succeeds and result and (old state).is_valid() {
+    every reader: Name {
+      if state.held.has((reader, id)) { is_answered(old state, sender, reader, id) }
+    }
+  }
+
   if state.posts.get(id)?.sender != sender { fail Rejection.sender }
 
+  // The newest go first, so that no batch leaves a reply behind a copy that's gone.
+  going = copies_to_withdraw(state, sender, id, batch_size)
+  withdraw_copies(edit state, going.last_items(batch_size), now)
+  going.size <= batch_size
+}
+
+// It stops looking once it has more than a batch.
+fn copies_to_withdraw(state: State, sender: Name, id: PostId, batch_size: Size) -> List<CopyKey> {
+  claim if state.is_valid() { has_replies_after(state, result) }
+  claim if state.is_valid() {
+    every key in result {
+      state.posts.row(key.1)?.sender == sender and is_in_thread(state, key.0, key.1, id)
+    }
+  }
+
+  claim if state.is_valid() and result.size <= batch_size {
+    every reader: Name {
+      if state.held.has((reader, id)) {
+        result.has((reader, id)) or is_answered(state, sender, reader, id)
+      }
+    }
+  }
+
   // A reader may have left the family for now, so the readers come from the copies themselves.
-  var count = 0
-  for (reader, held_id) in state.held.all().keys() {
+  var going = List<CopyKey>()
+  keys = state.held.all().keys()
+  for done, (reader, held_id) in keys {
+    invariant if state.is_valid() { has_replies_after(state, going) }
+    invariant if state.is_valid() {
+      every key in keys[..done] {
+        if key.1 == id { going.has(key) or is_answered(state, sender, key.0, id) }
+      }
+    }
+
+    if going.size > batch_size { break }
     if held_id != id { continue }
 
     // No reply can be released without the post that it answers, so those behind a copy go with it.
     // If one of them isn't this sender's to withdraw, they all stay.
     thread = with_held_replies(state, reader, id)
-    if thread.any(link => state.post(link).sender != sender) { continue }
+    if thread.all(key => state.post(key.1).sender == sender) { going += thread }
+  }
 
-    // The newest goes first, so that no batch leaves a reply behind a copy that's gone.
-    for link in reverse thread {
-      if count >= batch_size { return false }
-      withdraw_copy(edit state, (reader, link), now)
-      count += 1
+  going
+}
+
+// Returns a copy, and then each reply that's held behind it at any depth. A reply is newer than its
+// parent, so one pass finds them all.
+fn with_held_replies(state: State, reader: Name, id: PostId) -> List<CopyKey> {
+  claim result.first() == (reader, id)
+  claim if state.is_valid() { has_replies_after(state, result) }
+  claim if state.is_valid() and state.held.has((reader, id)) {
+    every key in result { key.0 == reader and is_in_thread(state, reader, key.1, id) }
+  }
+
+  var thread: List<CopyKey> = [(reader, id)], ids = Set.of([id])
+  keys = state.held.all().under(reader).after((reader, id)).keys()
+  prove every key in keys {
+    key.0 == reader and Int(key.1) > Int(id) and state.held.has(key)
+  }
+
+  prove every key: CopyKey {
+    if key.0 == reader and Int(key.1) > Int(id) and state.held.has(key) { keys.has(key) }
+  }
+
+  prove every j in 0..keys.size {
+    every i in 0..j { Int(keys[i].1) < Int(keys[j].1) }
+  }
+
+  for done, key in keys {
+    invariant every link: PostId { ids.has(link) == thread.has((reader, link)) }
+    invariant every found in thread { found.0 == reader and Int(found.1) >= Int(id) }
+    invariant every found in thread {
+      every i in done..keys.size { Int(found.1) < Int(keys[i].1) }
+    }
+
+    invariant every j in 0..thread.size {
+      every i in 0..j { Int(thread[i].1) < Int(thread[j].1) }
+    }
+
+    invariant if state.is_valid() {
+      every i in 0..done {
+        if state.parent_of(keys[i].1) is some(parent) and ids.has(parent) { ids.has(keys[i].1) }
+      }
+    }
+
+    invariant if state.is_valid() and state.held.has((reader, id)) {
+      every link: PostId {
+        if ids.has(link) { is_in_thread(state, reader, link, id) }
+      }
+    }
+
+    if state.post(key.1).draft.parent is some(parent) and ids.has(parent) {
+      thread.push(key)
+      ids.add(key.1)
     }
   }
 
-  true
+  thread
 }
 
-// Returns a post, and then each reply that's held behind it at any depth, oldest first. A reply is
-// newer than its parent, so one pass finds them all.
-fn with_held_replies(state: State, reader: Name, id: PostId) -> List<PostId> {
-  var thread = Set.of([id])
-  for (_, later) in state.held.all().under(reader).after((reader, id)).keys() {
-    if state.post(later).draft.parent is some(parent) and thread.has(parent) { thread.add(later) }
+fn withdraw_copies(edit state: State, keys: [CopyKey], now: Moment) {
+  claim identical(state, State { ..old state, held: state.held, withdrawn: state.withdrawn })
+  claim every key: CopyKey {
+    if keys.has(key) {
+      not state.held.has(key) and state.withdrawn.has(key) and not (old state).withdrawn.has(key)
+    } else {
+      state.held.row(key) == (old state).held.row(key)
+        and state.withdrawn.row(key) == (old state).withdrawn.row(key)
+    }
   }
 
-  thread.keys()
-}
-
-fn withdraw_copy(edit state: State, key: CopyKey, now: Moment) {
-  state.held.remove(key)
-  state.withdrawn.insert(key, Withdrawal { at: now })
+  for key in keys {
+    state.held.remove(key)
+    state.withdrawn.insert(key, Withdrawal { at: now })
+  }
 }
