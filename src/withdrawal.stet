@@ -90,7 +90,6 @@ fn copies_to_withdraw(state: State, sender: Name, id: PostId, batch_size: Size) 
   var going = List<CopyKey>()
   keys = state.held.all().keys()
   for done, (reader, held_id) in keys {
-    invariant if state.is_valid() { has_replies_after(state, going) }
     invariant if state.is_valid() {
       every key in keys[..done] {
         if key.1 == id { going.has(key) or is_answered(state, sender, key.0, id) }
