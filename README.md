@@ -85,20 +85,23 @@ From then, if your hold is on, food that would otherwise be released waits, what
 `START` still accepts a lapsed date, and `TIMETABLE` lists its days. Chat isn't held, except behind a post that it answers, and a copy that waits for `next-ramadan`, `eid` or a missing day is still reported so.
 
 ## What's proved
-**When a copy is due:**
+**When a copy is due, leaving aside any post that it answers:**
 - A reader's Ramadan has as many days as they said, one for each date from their start. Each day has the times in their own row for that date, converted exactly from local time, or has none.
-- A greeting for a sunset or a suhoor is for the day that it names, or else for the first whose sunset or suhoor wasn't known to have passed when it was sent. It has no time while that day is missing, and is never due before that day's moment. With the day supplied, it's due right then, unless it's held food, or that's already past. One for the last day is due just as one for day 29 or 30 would be, whichever the reader's month has.
+- A greeting for a sunset or a suhoor is for the day that it names. `last` is day 29 or 30, whichever ends the reader's month. If it names no day, it's for the first sunset or suhoor that wasn't known to have passed when it was sent.
+- That greeting has no time while its day is missing, and is never due before its moment. With the day supplied, it's due right at that moment, unless that has passed or it's held food.
 - An Eid greeting follows the five rules above, with the time that the reader gave converted exactly from local time. Only the hold on food can put it off further.
-- For a reader who holds food, a food post is never due during a fast in their timetable, while a missing day may be under way, or once their start date has lapsed. If it's given a time, the hold has put it off only to the end of the fast.
+- For a reader who holds food, a food post is never due during a fast of their Ramadan, while a missing day may be under way, or once their start date has lapsed. If it's given a time, the hold has put it off only to the end of the fast. A row for a date outside the month that they gave doesn't count as a fast.
 - Whatever row a missing day turns out to have, held food wasn't due in its fast, and no greeting passed over a moment of it that was still to come. This supposes that the row doesn't run into the supplied days around it (see NOTES.md).
-- A post that's put off until a time is put off to a sunset or a suhoor in the reader's timetable, or, if it's an Eid greeting, to the time that they gave. The timetable never delays an ordinary post that isn't held food, and a post never waits for a start date, a day or an Eid that the reader has supplied, except that held food waits for a new start date once theirs has lapsed.
+- A post that's put off until a time is put off to a sunset or a suhoor in the reader's timetable, or, if it's an Eid greeting, to the time that they gave. The timetable never delays a `now` post, unless it's held food.
+- A post never waits for a start date, a day or an Eid that the reader has supplied, except that held food waits for a new start date once theirs has lapsed.
 
 **What a request does:**
 - Nobody's request is run until the server library has accepted their token, and then it's run as that token's household. What's run is the request that was parsed from the line just read, for all the households that the broker started with.
 - A setting changes just what it names, for the household that sent it, except that `EID` sets the month's length, and `START` forgets an Eid that no longer follows the last fast. No other request, and no release of held posts, changes a timetable or an Eid.
-- A household's Eid is always the day after its last fast. Unless it can't be saved, a well-written `EID` is refused just when it isn't 29 or 30 days after a start date that they've given, and then their settings stay as they were.
-- Once the broker has found room for it, a post within the quota is accepted, unless it answers one that its sender can't have seen. Each household gets a copy, apart from those whose copy of the post that it answers was withdrawn, or who never had one. A `POST now chat` is released to all of them at once.
-- Unless it can't be saved, a well-written `WITHDRAW` is refused just when the post isn't the caller's. It only withdraws the caller's own held copies, of that post and of the replies behind it. No other request, and no release of held posts, withdraws any. Once it's done, a copy of that post is only still held if another household's reply is held behind it.
+- A household's Eid is always the day after its last fast. An `EID` is refused just when it isn't 29 or 30 days after a start date that they've given, and then their settings stay as they were.
+- A post within the quota is accepted, unless it answers one that its sender can't have seen. Each household gets a copy, except that a reply leaves out those who will never get the post that it answers. A `POST now chat` is released to every household at once.
+- A `WITHDRAW` is refused just when the post isn't the caller's. It only takes held copies of that post, and of the caller's own replies behind them. No other request, and no release of held posts, withdraws a copy.
+- Once a `WITHDRAW` is done, a copy of that post is only still held if another household's reply is held behind it.
 - A sender is told that a copy is withdrawn just when it is.
 - A sender is never told that a copy is waiting for a start date, a day or an Eid that its reader has supplied, unless food that the reader holds has met that start date's lapse.
 
@@ -109,21 +112,25 @@ From then, if your hold is on, food that would otherwise be released waits, what
 - No Eid greeting is released to a reader before they've given their Eid, before the time that they gave, or before the sunset in their own row for their last day.
 - A copy is held until it's released or withdrawn. It's never put in an inbox twice, renumbered or taken out of one, and a post is never changed.
 - No reply is left held behind a copy that's withdrawn.
-- A reply is only marked as having met a missing day once its reader has the post that it answers, and from that time.
-- If a sender is told a time, the reader has an alarm that's set for no later, give or take 1 ms. That time stands until the alarm rings, and no change moves it or releases the copy at another time, unless it changes that reader's settings or withdraws that very copy. When the alarm is dealt with, every copy whose time has come is released, or else a full batch is and it's set again for 1 ms later.
+- A reply's own wait for a missing day begins no sooner than its reader gets the post that it answers.
+- Once a sender is told a time, nothing moves it or releases the copy at another, unless the reader changes a setting or that copy is withdrawn.
+- The broker has an alarm set for that time or sooner, give or take 1 ms. When it rings, each of that reader's copies whose time has come is released, or else a batch of them is, and it's set again for 1 ms later.
 
 **On a connection:**
 - The `MSG` lines that are handed to it are its own household's inbox entries, in order from the number in its `HELLO`, with no gap or repeat.
 
 ### Where the proofs stop
+- Where a rule says that a request is accepted or refused, what's proved is the code that decides. It's only tested that every well-written request reaches that code, and is carried out just once. A request can also fail because it can't be saved, and a post because there's no room.
+- Where a rule says what a sender is told, what's proved is the answer that's worked out for one copy. It's only tested that each `COPY` line carries the answer for its own post and reader.
+- A large backlog and a long `WITHDRAW` go in batches. It's only tested that those run to the end.
 - The proof of told times supposes that each alarm rings on time and that the clock isn't set back. After an outage, a copy is late, and held food may have another fast to wait out.
-- Those about saved data start from an empty broker, and follow each change. They don't cover files that something else has edited.
+- The proofs about saved data start from an empty broker, and follow each change. They don't cover files that something else has edited.
 - They take the store's word for what its tables do, and say nothing of a request that panics, which saves nothing. Working out a due time from a timetable is proved to end, and never to panic.
 
 The first five rules about saved data are also checked on every change, which isn't saved if one fails.
 
 ### What's only tested
-That covers reading `HOUSEHOLDS`, that every token it accepts can sign in, reading a request's line, where `HELLO … new` begins, reading the clock for `WHEN`, wording the replies and the `MSG` lines, `NEEDS` and `TIMETABLE`, ringing the alarms, running a long `WITHDRAW`'s batches to the end, waking a connection for a new post, keeping a held post's text out of replies, judging whether there's room for a post and for releasing what's held, and surviving crashes, full disks and a clock that's set back.
+Besides those gaps, only tests cover reading `HOUSEHOLDS`, that every token it accepts can sign in, reading a request's line, where `HELLO … new` begins, reading the clock for `WHEN`, wording the replies and the `MSG` lines, `NEEDS` and `TIMETABLE`, ringing the alarms, waking a connection for a new post, keeping a held post's text out of replies, judging whether there's room for a post and for releasing what's held, and surviving crashes, full disks and a clock that's set back.
 
 Random weeks also compare the broker with a plain version of it. They have three senders, offsets from -12:00 to +14:00 that include odd ones, times across midnight, outages, both ends of a month of 29 or 30 days, Eids that are given, moved and forgotten, posts that are withdrawn from threads, and start dates that lapse.
 
