@@ -420,6 +420,60 @@ test "an Eid, a start date and a reply all at once bring each post once, in orde
   })
 }
 
+// Everyone signs in, and only London gives any settings.
+fn connect_with_london_alone() {
+  set_clock("03-08 11:59")
+  for name in ["jakarta", "lagos", "london"] { _ = send(name, hello(name)) }
+  for (name, line) in last_days {
+    if name == "london" { expect send(name, line) == "OK" }
+  }
+
+  set_clock("03-08 12:00")
+}
+
+const eid_refusal =
+  "ERR eid that length disagrees with your Eid, so change your Eid or forget it with EID none first"
+
+test "repeating an old START is refused, and the Eid still comes" {
+  with_broker(() => {
+    connect_with_london_alone()
+    expect send("london", "EID 2027-03-09 07:30 +00:00") == "OK"
+    expect send("jakarta", "POST eid chat Eid Mubarak")
+      .contains("COPY 1 london due 2027-03-09T07:30:00Z")
+
+    expect send("london", "START 2027-02-08 30") == eid_refusal
+    expect send("london", "TIMETABLE").lines()[28..]
+      == ["DAY 29 2027-03-08 04:10 04:45 17:53 +00:00", "EID 2027-03-09 07:30 +00:00", "OK hold on"]
+    expect send("london", "START 2027-02-08 29") == "OK"
+
+    set_clock("03-09 07:29")
+    expect last_words(write_bytes("london", "", 5m).bytes().utf8_lossy()) == ["Mubarak"]
+    expect 0 <= checkpoint().at - utc("03-09 07:30").ms() < 1000
+
+    set_clock("03-09 12:00")
+    expect send("jakarta", "POST now food Sweets")
+      .contains("COPY 2 london released 2027-03-09T12:00:00Z")
+  })
+}
+
+test "a month's length can be changed once the Eid is forgotten, and its start date at any time" {
+  with_broker(() => {
+    connect_with_london_alone()
+    expect send("london", "EID 2027-03-10 07:30 +00:00") == "OK"
+    expect send("london", "START 2027-02-08 29") == eid_refusal
+    for line in [
+      "EID none",
+      "START 2027-02-08 29",
+      "EID 2027-03-09 07:30 +00:00",
+      "START 2027-02-09 30",
+    ] {
+      expect send("london", line) == "OK"
+    }
+
+    expect send("london", "TIMETABLE").lines()[29..] == ["DAY 30 2027-03-10 missing", "OK hold on"]
+  })
+}
+
 // ## Withdrawing
 
 // Jakarta stays signed in, and London doesn't.
