@@ -22,6 +22,13 @@ pub fn run(edit state: State, caller: Name, command: Command, family: [Name], no
     state.household(caller).differs_by((old state).household(caller), setting)
   }
 
+  // An Eid stays until its household asks to change it, or gives another start date.
+  claim if (old state).household(caller).eid is some(eid)
+      and command is not :set(:eid(_) | :no_eid) {
+    state.household(caller).eid == eid
+      or state.household(caller).ramadan?.first != (old state).household(caller).ramadan?.first
+  }
+
   claim if command is :post(draft) {
     succeeds == delivery.is_acceptable(old state, caller, draft, now)
   }
