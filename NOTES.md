@@ -17,6 +17,7 @@
 11. The Eid that I've given is always the day after my last fast, and only my household can change it.
 12. Once I'm told that a copy is withdrawn, its reader never gets it, whatever they set later, and even if the broker restarts.
 13. Only the household that sent a post can withdraw it.
+14. Sending my start date again never loses the Eid that I've given.
 
 ## Other rules
 - A sender's own household is a reader too, by its own timetable.
@@ -27,7 +28,7 @@
 - For a greeting that names a day, a reader's Ramadan is over once its last date is over everywhere, at noon of the next date at -12:00. Until then it goes at once, even after their last sunset.
 - A household has one Ramadan at a time. `START` replaces it, and held posts follow the new one.
 - `sunset:last` and `suhoor:last` name day 29 or day 30, whichever ends the reader's month as it now stands. So if a shorter month was already over when one was sent, it then waits for the next Ramadan.
-- `EID` sets the month's length to match its date, and `EID none` leaves the length alone. `START` keeps an Eid only if it's still the day after the last fast. One that's forgotten doesn't come back.
+- `EID` sets the month's length to match its date, and `EID none` leaves the length alone. A `START` with another date keeps an Eid only if it's still the day after the last fast. One that's forgotten doesn't come back.
 - An Eid greeting is for the reader's next Ramadan if it was sent from the 60th day after their start date on. Otherwise it waits for their Eid, and then for their last day's row.
 - An Eid greeting that's still held when its reader gives next year's start date waits for next year's Eid.
 - With the hold on and no start date, all food posts wait. Food that waited for a start date, be it absent or lapsed, is then judged from when it began to wait, so it may need that day's row.

@@ -35,11 +35,11 @@ A request is one line of UTF-8, of up to 8,192 bytes. Its reply ends with a line
 | Request | What it does |
 |-|-|
 | `HELLO token seen` | Signs in, and has to come first. `seen` is the number of the last `MSG` that this client has, or `0` for none. With `new`, you only get what's released from now on. |
-| `START date days` | Sets the date of your first fast, and whether your month has `29` or `30` days. Send it again when the moon decides otherwise. |
+| `START date days` | Sets the date of your first fast, and whether your month has `29` or `30` days. Send it again when the moon decides otherwise. With your present start date and a length that disagrees with your Eid, it gets `ERR eid`, so change or forget the Eid first. |
 | `DAY date suhoor dawn sunset offset` | Adds or replaces a row of your timetable, in local time. For a time across midnight, write `23:50-1` or `00:04+1`. |
 | `DROP date` | Removes a row. |
 | `HOLD on`, `HOLD off` | Sets whether food posts are held while you fast. It's off at first. |
-| `EID date time offset` | Gives or replaces the date of your Eid, and the local time at which you want its greetings. They're written as in `DAY`, so `19:00-1` is the evening before. The date has to be 29 or 30 days after your start date, and sets your month's length to match. A later `START` forgets it, unless it's still the day after your last fast. |
+| `EID date time offset` | Gives or replaces the date of your Eid, and the local time at which you want its greetings. They're written as in `DAY`, so `19:00-1` is the evening before. The date has to be 29 or 30 days after your start date, and sets your month's length to match. A `START` with another date forgets it, unless it's still the day after your last fast. |
 | `EID none` | Forgets your Eid, and leaves your month's length alone. |
 | `TIMETABLE` | Lists each day of your Ramadan, with its row or `missing`, and then your Eid if you've given it. |
 | `NEEDS` | Lists what you have to supply for posts that are waiting, and how many wait for each. A reply counts as waiting for whatever the post ahead of it does. |
@@ -97,8 +97,9 @@ From then, if your hold is on, food that would otherwise be released waits, what
 
 **What a request does:**
 - Nobody's request is run until the server library has accepted their token, and then it's run as that token's household. What's run is the request that was parsed from the line just read, for all the households that the broker started with.
-- A setting changes just what it names, for the household that sent it, except that `EID` sets the month's length, and `START` forgets an Eid that no longer follows the last fast. No other request, and no release of held posts, changes a timetable or an Eid.
+- A setting changes just what it names, for the household that sent it, except that `EID` sets the month's length, and a `START` with another date forgets an Eid that no longer follows the last fast. No other request, and no release of held posts, changes a timetable or an Eid.
 - A household's Eid is always the day after its last fast. An `EID` is refused just when it isn't 29 or 30 days after a start date that they've given, and then their settings stay as they were.
+- An Eid stays until its household sends `EID`, or gives another start date. A `START` is refused just when it has their present start date and a length that disagrees with their Eid, and then their settings stay as they were.
 - A post within the quota is accepted, unless it answers one that its sender can't have seen. Each household gets a copy, except that a reply leaves out those who will never get the post that it answers. A `POST now chat` is released to every household at once.
 - A `WITHDRAW` is refused just when the post isn't the caller's. It only takes held copies of that post, and of the caller's own replies behind them. No other request, and no release of held posts, withdraws a copy.
 - Once a `WITHDRAW` is done, a copy of that post is only still held if another household's reply is held behind it.

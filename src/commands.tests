@@ -133,7 +133,7 @@ test "an Eid is kept for as long as it's the day after the last fast" {
     ("START 2027-02-08 30", true),
     ("START 2027-02-09 29", true),
     ("START 2027-02-09 30", false),
-    ("START 2027-02-08 29", false),
+    ("START 2027-02-07 29", false),
     ("START 2028-01-28 30", false),
     ("DAY 2027-03-10 04:06 04:41 17:57 +00:00", true),
     ("DROP 2027-03-09", true),

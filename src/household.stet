@@ -131,7 +131,7 @@ spec fn Eid.is_after(self, first: time.Date, days: Int) -> Bool {
 }
 
 // A setting changes what it names, and nothing else, except that an Eid sets the month's length,
-// and a start forgets an Eid that's no longer the day after the last fast.
+// and a new start date forgets an Eid that's no longer the day after the last fast.
 pub spec fn Household.differs_by(self, earlier: Household, setting: Setting) -> Bool {
   ramadan_is_right = match setting {
     :start(ramadan) => @ramadan == ramadan
@@ -161,8 +161,12 @@ pub spec fn Household.differs_by(self, earlier: Household, setting: Setting) -> 
 }
 
 pub fn Household.apply(edit self, setting: Setting) fails Rejection {
-  // Only a new row for a full timetable is refused, or an Eid that can't end the month.
+  // Only a new row for a full timetable is refused, or an Eid that can't end the month, or the same
+  // start date with a length that disagrees with the Eid.
   claim fails == match setting {
+    :start(ramadan) => (old @ramadan)?.first == ramadan.first
+      and (old @eid) is some(eid)
+      and not eid.is_after(ramadan.first, ramadan.length)
     :day(date, _) => not (old @rows).has(date) and old @rows.size >= 1_000
     :eid(eid) => not ((old @ramadan) is some(said)
       and (eid.is_after(said.first, 29) or eid.is_after(said.first, 30)))
@@ -176,7 +180,11 @@ pub fn Household.apply(edit self, setting: Setting) fails Rejection {
 
   match setting {
     :start(ramadan) => {
-      if @eid is some(eid) and not ramadan.ends_with(eid) { @eid = none }
+      if @eid is some(eid) and not ramadan.ends_with(eid) {
+        if @ramadan?.first == ramadan.first { fail Rejection.eid_given }
+        @eid = none
+      }
+
       @ramadan = ramadan
     }
     :day(date, row) => {

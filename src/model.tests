@@ -85,10 +85,20 @@ fn World.set(edit self, seat: Seat, line: Str) {
 }
 
 fn World.start(edit self, seat: Seat, first: Int, is_short: Bool) {
+  length = if is_short { 29 } else { 30 }
+  line = "START {date_word(first)} {length}"
+  if @homes[seat].eid is some(eid) and eid.day != first + length {
+    if @homes[seat].first == first {
+      expect @broker.ask(@homes[seat].name(), line) fails :eid_given
+      return
+    }
+
+    @homes[seat].eid = none
+  }
+
   @homes[seat].first = first
-  @homes[seat].length = if is_short { 29 } else { 30 }
-  if @homes[seat].eid?.day != first + @homes[seat].length { @homes[seat].eid = none }
-  @set(seat, "START {date_word(first)} {@homes[seat].length}")
+  @homes[seat].length = length
+  @set(seat, line)
 }
 
 fn World.give_eid(edit self, seat: Seat, eid: Feast) {

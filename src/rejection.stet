@@ -1,4 +1,4 @@
-// Why a request was rejected. The client gets "ERR", the case's name and the advice.
+// Why a request was rejected. The client gets "ERR", the case's word and the advice.
 pub table Rejection | advice: Str {
   unknown           | "that isn't a command"
   denied            | "begin with HELLO and your household's token"
@@ -10,6 +10,7 @@ pub table Rejection | advice: Str {
   order             | "give suhoor, then a dawn on that date, then sunset"
   rows              | "your timetable is full, so DROP some old dates"
   eid               | "give your start date first, and then an Eid that's 29 or 30 days after it"
+  eid_given         | "that length disagrees with your Eid, so change your Eid or forget it with EID none first"
   seen              | "after the token, give the number of the last MSG that you saw, 0 or new"
   when              | "address a post to now, eid, sunset or suhoor, or to a day's, as in sunset:27"
   topic             | "a post's topic is chat or food"
@@ -22,4 +23,8 @@ pub table Rejection | advice: Str {
   busy              | "try again later"
   unsaved           | "the broker couldn't save that, and nothing has changed"
   unsure            | "the broker can't tell whether that was saved"
+}
+
+pub fn Rejection.word(self) -> Text {
+  if self is :eid_given { "eid" } else { @name }
 }

@@ -122,7 +122,7 @@ test "an Eid greeting waits again when the Eid is forgotten" {
   for (line, words) in [
     ("EID 2027-03-10 07:30 +00:00", "due 2027-03-10T07:30:00Z"),
     ("START 2027-02-09 29", "due 2027-03-10T07:30:00Z"),
-    ("START 2027-02-09 30", "waiting eid"),
+    ("START 2027-02-10 29", "waiting eid"),
     ("START 2027-02-08 30", "waiting eid"),
     ("EID 2027-03-09 07:30 +00:00", "due 2027-03-09T07:30:00Z"),
     ("EID none", "waiting eid"),

@@ -171,7 +171,7 @@ fn has_room_for_posts() -> Bool {
   config.has_memory_for_growth(memory_per_batch + held_count * memory_per_held_copy)
 }
 
-fn refusal(reason: Rejection) -> Text { "ERR {reason.name} {reason.advice}\n" }
+fn refusal(reason: Rejection) -> Text { "ERR {reason.word()} {reason.advice}\n" }
 
 pub fn send_goodbye(socket: net.Conn, reason: listener.EndReason) {
   match reason {
