@@ -605,6 +605,35 @@ test "a withdrawal, a sunset, a reply and the end of a hold all at once leave th
   })
 }
 
+const withdrawn_refusal =
+  "ERR withdrawn that post's writer has no copy of it, or nobody has, so use POST instead"
+
+test "an answer that its household would never get is refused, and can be posted instead" {
+  with_broker(() => {
+    connect_with_london_alone()
+    _ = send("london", "POST now food Come to dinner")
+    expect send("london", "WITHDRAW 1").lines() == [
+      "COPY 1 jakarta released 2027-03-08T12:00:00Z",
+      "COPY 1 lagos released 2027-03-08T12:00:00Z",
+      "COPY 1 london withdrawn",
+      "OK 1",
+    ]
+
+    expect last_words(receive("lagos")) == ["dinner"]
+    expect send("lagos", "REPLY 1 now chat We are coming") == withdrawn_refusal
+    expect send("lagos", "POST now chat We are coming").lines()[3] == "OK 2"
+    expect receive("london") == "MSG 1 2 lagos 2027-03-08T12:00:00Z - now chat We are coming"
+
+    expect send("london", "REPLY 1 now chat Sorry, it is off").lines() == [
+      "COPY 3 jakarta released 2027-03-08T12:00:00Z",
+      "COPY 3 lagos released 2027-03-08T12:00:00Z",
+      "OK 3",
+    ]
+    expect last_words(receive("lagos")) == ["off"]
+    expect send("lagos", "REPLY 3 now chat Next time") == withdrawn_refusal
+  })
+}
+
 // ## Tokens
 
 // Starts the broker with this value of HOUSEHOLDS. The scenario gets a checkpoint from before that.
