@@ -1,7 +1,7 @@
 // The requests that write. Each edits a draft of the State, which is discarded if it's rejected.
 import ./delivery
 import ./household { Name }
-import ./posts { Post }
+import ./posts { Draft, Post, PostId }
 import ./protocol { Command }
 import ./queries
 import ./rejection { Rejection }
@@ -35,6 +35,15 @@ pub fn run(edit state: State, caller: Name, command: Command, family: [Name], no
 
   claim if succeeds and command is :post(draft) {
     state.has_published(old state, Post { sender: caller, sent: now, draft }, family)
+  }
+
+  // An answer that's accepted goes to the household that it's for.
+  claim if succeeds and command is :post(Draft { parent: some(parent), .. }) {
+    every writer in family {
+      if writer != caller and (old state).posts.row(parent)?.sender == writer {
+        state.has_copy((writer, PostId(state.posts.size())))
+      }
+    }
   }
 
   // A copy is only withdrawn by the household that sent it, and by asking for that.
