@@ -18,6 +18,7 @@
 12. Once I'm told that a copy is withdrawn, its reader never gets it, whatever they set later, and even if the broker restarts.
 13. Only the household that sent a post can withdraw it.
 14. Sending my start date again never loses the Eid that I've given.
+15. If my reply is accepted, any other household whose post it answers has a copy, if it's still in the family.
 
 ## Other rules
 - A sender's own household is a reader too, by its own timetable.
@@ -42,7 +43,7 @@
 - A household can answer only a post that it wrote or has been sent, and can ask `WHEN` only of its own.
 - A household that's added later gets no earlier posts, and no replies to them.
 - A withdrawn copy takes with it the sender's own replies that are held behind it, for that reader alone. If another household's reply is held behind it, at any depth, none of them is withdrawn.
-- A reader whose copy was withdrawn gets no copy of a later reply to it, even if they wrote the post, and so has no `COPY` line for that reply.
+- A reader whose copy was withdrawn gets no copy of a later reply to it, and so has no `COPY` line for that reply. If they wrote the post, only they can answer it, and that holds even once they've left `HOUSEHOLDS`.
 - `WITHDRAW` also covers a copy whose time has come but that hasn't been released yet, and one for a household that's no longer in `HOUSEHOLDS`.
 - A line that isn't a command, a line that's too long and a refused `HELLO` each close the connection. Blank lines are ignored after `HELLO`.
 - A post can't have control characters, but can have marks of direction.

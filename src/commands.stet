@@ -41,7 +41,7 @@ pub fn run(edit state: State, caller: Name, command: Command, family: [Name], no
   claim if succeeds and command is :post(Draft { parent: some(parent), .. }) {
     every writer in family {
       if writer != caller and (old state).posts.row(parent)?.sender == writer {
-        state.has_copy((writer, PostId(state.posts.size())))
+        state.has_copy((writer, PostId((old state).posts.size() + 1)))
       }
     }
   }

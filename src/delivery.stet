@@ -13,11 +13,14 @@ const max_posts_per_day = 5_000
 // wait for all of them.
 pub const max_batch_size = 1_000
 
-// A post within the quota is accepted, unless it answers one that its sender can't have seen.
+// A post within the quota is accepted, unless it answers one that its sender can't have seen, or
+// another household's that has no copy of it.
 pub spec fn is_acceptable(state: State, sender: Name, draft: Draft, now: Moment) -> Bool {
   state.posts.rows_with(it => it.sent_on, (sender, time.date(now))).size() < 5_000
     and if draft.parent is some(parent) {
-      state.released.has((sender, parent)) or state.posts.row(parent)?.sender == sender
+      state.posts.row(parent)?.sender is some(writer)
+        and (writer == sender
+          or (state.released.has((sender, parent)) and state.has_copy((writer, parent))))
     }
 }
 
@@ -69,8 +72,12 @@ pub fn publish(edit state: State, sender: Name, draft: Draft, family: [Name], no
 fn readers_of(state: State, sender: Name, draft: Draft, family: [Name]) -> List<Name>
     fails Rejection {
   parent = draft.parent else return copy family
-  is_known = state.released.has((sender, parent)) or state.posts.get(parent)?.sender == sender
-  if not is_known { fail Rejection.parent }
+  writer = state.posts.get(parent)?.sender else fail Rejection.parent
+  if writer != sender {
+    if not state.released.has((sender, parent)) { fail Rejection.parent }
+    if not state.has_copy((writer, parent)) { fail Rejection.withdrawn }
+  }
+
   family.filter(reader => state.has_copy((reader, parent)))
 }
 

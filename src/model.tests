@@ -129,11 +129,21 @@ fn World.send(edit self, sender: Seat, parent: Int?, address: Address, is_food: 
     return
   }
 
+  if parent is some(id) and @would_miss_its_reader(sender, id) {
+    expect @broker.ask(@homes[sender].name(), line) fails :withdrawn
+    return
+  }
+
   reply = @broker.ask(@homes[sender].name(), line)
   @sent.push(post)
   expect reply == @broker.ask(@homes[sender].name(), "WHEN {@sent.size}")
   for edit mailbox in @mailboxes { mailbox.add(post) }
   @run_plain_until(@now())
+}
+
+fn World.would_miss_its_reader(self, sender: Seat, answered: Int) -> Bool {
+  writer = @sent[answered - 1].sender
+  writer != sender and not @mailboxes[writer].has_copy(answered)
 }
 
 // It takes back what this sender was told of their own posts from this one on, and nothing else.

@@ -37,8 +37,10 @@ pub type Mailbox { copies: List<Copied> = [], pub readonly inbox: List<Int> = []
 
 pub fn Mailbox.new() -> Mailbox { Mailbox {} }
 
+pub fn Mailbox.has_copy(self, id: Int) -> Bool { @copies[id - 1].loss is none }
+
 pub fn Mailbox.add(edit self, post: Sent) {
-  is_left_out = post.parent is some(parent) and @copies[parent - 1].loss is not none
+  is_left_out = post.parent is some(parent) and not @has_copy(parent)
   @copies.push(Copied { post, loss: if is_left_out { :left_out } else { none } })
 }
 

@@ -16,6 +16,7 @@ pub table Rejection | advice: Str {
   topic             | "a post's topic is chat or food"
   text              | "a post needs some text, in UTF-8, with no control characters"
   parent            | "you can only answer a post that you wrote or have been sent"
+  withdrawn         | "that post's writer has no copy of it, or nobody has, so use POST instead"
   sender            | "you haven't sent a post with that id"
   quota             | "you have posted too much today"
   full              | "the broker needs more memory before it can take another post"

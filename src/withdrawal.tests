@@ -195,6 +195,13 @@ test "a reader gets no later reply to a withdrawn copy, and can't answer it" {
   broker.expect_at("03-08 17:53", "london", [])
 }
 
+test "a post can be answered while its writer's copy is held, even if they've left the family" {
+  var broker = with_last_days()
+  broker.ask("london", "POST now food Dinner")
+  if each(false, true) { broker.family = ["jakarta"] }
+  expect broker.ask("jakarta", "REPLY 1 now chat Coming").last() == "OK 2"
+}
+
 test "a sender can answer a post that nobody will get, and nobody gets that either" {
   var broker = with_last_days()
   broker.ask("jakarta", "POST sunset:last chat Wrong name")
