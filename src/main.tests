@@ -634,6 +634,18 @@ test "an answer that its household would never get is refused, and can be posted
   })
 }
 
+test "a reply that would go to nobody is refused, and uses no id" {
+  with_broker(() => {
+    connect_with_london_alone()
+    _ = send("jakarta", "POST eid chat a")
+    expect send("jakarta", "WITHDRAW 1") == all_withdrawn
+    expect send("jakarta", "REPLY 1 now chat b") == withdrawn_refusal
+    expect send("lagos", "REPLY 1 now chat b").starts_with("ERR parent")
+    expect send("jakarta", "WHEN 2").starts_with("ERR sender")
+    expect send("jakarta", "POST now chat c").lines()[3] == "OK 2"
+  })
+}
+
 // ## Tokens
 
 // Starts the broker with this value of HOUSEHOLDS. The scenario gets a checkpoint from before that.
