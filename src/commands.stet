@@ -37,6 +37,13 @@ pub fn run(edit state: State, caller: Name, command: Command, family: [Name], no
     state.has_published(old state, Post { sender: caller, sent: now, draft }, family)
   }
 
+  // Whatever one of the family posts goes to somebody, if it's accepted.
+  claim if succeeds and command is :post(_) and family.has(caller) {
+    any reader in family {
+      state.has_copy((reader, PostId((old state).posts.size() + 1)))
+    }
+  }
+
   // An answer that's accepted goes to the household that it's for.
   claim if succeeds and command is :post(Draft { parent: some(parent), .. }) {
     every writer in family {
