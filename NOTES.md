@@ -18,7 +18,7 @@
 12. Once I'm told that a copy is withdrawn, its reader never gets it, whatever they set later, and even if the broker restarts.
 13. Only the household that sent a post can withdraw it.
 14. Sending my start date again never loses the Eid that I've given.
-15. If my reply is accepted, any other household whose post it answers has a copy, if it's still in the family.
+15. If my reply is accepted, somebody has a copy. So has any other household whose post it answers, if it's still in the family.
 
 ## Other rules
 - A sender's own household is a reader too, by its own timetable.

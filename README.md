@@ -77,6 +77,7 @@ Nobody gets a reply without the post that it answers, so:
 - **If another household's reply is held behind a copy, that copy isn't withdrawn,** and its line still says `due` or `waiting`. Ask them to withdraw their reply, and then send `WITHDRAW` again.
 - A reader whose copy was withdrawn gets no copy of a later reply, and has no line in the answer to it.
 - A reply to another household's post gets `ERR withdrawn` if that household has no copy of the post, held or released. Use `POST` instead. The writer can still answer it, for those who got it.
+- A reply that no household would get has the same refusal. A refused reply uses no id, and doesn't count toward the day's 5,000.
 
 ### A start date lapses
 Send `START` again each year. The broker can't know when the new month begins, so a start date lapses at 00:00 UTC on the 350th day after it. For 2026-02-18, that's 2027-02-03T00:00:00Z.
@@ -101,8 +102,8 @@ From then, if your hold is on, food that would otherwise be released waits, what
 - A setting changes just what it names, for the household that sent it, except that `EID` sets the month's length, and a `START` with another date forgets an Eid that no longer follows the last fast. No other request, and no release of held posts, changes a timetable or an Eid.
 - A household's Eid is always the day after its last fast. An `EID` is refused just when it isn't 29 or 30 days after a start date that they've given, and then their settings stay as they were.
 - An Eid stays until its household sends `EID`, or gives another start date. A `START` is refused just when it has their present start date and a length that disagrees with their Eid, and then their settings stay as they were.
-- A post within the quota is accepted, unless it answers one that its sender can't have seen, or another household's post that that household has no copy of. Each household gets a copy, except that a reply leaves out those who will never get the post that it answers. A `POST now chat` is released to every household at once.
-- If a reply to another household's post is accepted, that household has a copy of the reply, so long as it's still in the family.
+- A post within the quota is accepted, unless it answers one that its sender can't have seen, or that none of the family has a copy of, or whose writer is another household and has none. Each household gets a copy, except that a reply leaves out those who will never get the post that it answers. A `POST now chat` is released to every household at once.
+- If a post or a reply is accepted, somebody in the family has a copy. So has any other household whose post it answers, if it's still in the family.
 - A `WITHDRAW` is refused just when the post isn't the caller's. It only takes held copies of that post, and of the caller's own replies behind them. No other request, and no release of held posts, withdraws a copy.
 - Once a `WITHDRAW` is done, a copy of that post is only still held if another household's reply is held behind it.
 - A sender is told that a copy is withdrawn just when it is.

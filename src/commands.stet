@@ -30,7 +30,7 @@ pub fn run(edit state: State, caller: Name, command: Command, family: [Name], no
   }
 
   claim if command is :post(draft) {
-    succeeds == delivery.is_acceptable(old state, caller, draft, now)
+    succeeds == delivery.is_acceptable(old state, caller, draft, family, now)
   }
 
   claim if succeeds and command is :post(draft) {

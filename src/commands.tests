@@ -41,7 +41,7 @@ test "a household's quota of posts is its own, and comes back after a day" {
   expect broker.inbox("london")[5_000..] == ["mine", "again"]
 }
 
-test "a withdrawn post still counts toward the quota, and withdrawing it doesn't" {
+test "a withdrawn post still counts toward the quota, and withdrawing it or a refused reply doesn't" {
   var broker = Broker { family: ["london"] }
   :command(post) = protocol.parse("POST eid chat hello") else panic("it's a command")
   for _ in 0..4_999 {
@@ -49,9 +49,11 @@ test "a withdrawn post still counts toward the quota, and withdrawing it doesn't
   }
 
   broker.ask("london", "WITHDRAW 4999")
+  expect broker.ask("london", "REPLY 4999 now chat sorry") fails :withdrawn
   expect broker.ask("london", "POST eid chat hello").last() == "OK 5000"
   expect broker.ask("london", "WITHDRAW 5000") == ["COPY 5000 london withdrawn", "OK 5000"]
   expect broker.ask("london", "POST eid chat hello") fails :quota
+  expect broker.ask("london", "REPLY 5000 now chat sorry") fails :quota
 }
 
 // Returns all that London is told, refusals included, while a greeting with this text is held.

@@ -14,13 +14,20 @@ const max_posts_per_day = 5_000
 pub const max_batch_size = 1_000
 
 // A post within the quota is accepted, unless it answers one that its sender can't have seen, or
-// another household's that has no copy of it.
-pub spec fn is_acceptable(state: State, sender: Name, draft: Draft, now: Moment) -> Bool {
+// that none of the family has a copy of, or whose writer is another household and has none.
+pub spec fn is_acceptable(
+  state: State,
+  sender: Name,
+  draft: Draft,
+  family: [Name],
+  now: Moment,
+) -> Bool {
   state.posts.rows_with(it => it.sent_on, (sender, time.date(now))).size() < 5_000
     and if draft.parent is some(parent) {
       state.posts.row(parent)?.sender is some(writer)
         and (writer == sender
           or (state.released.has((sender, parent)) and state.has_copy((writer, parent))))
+        and any reader in family { state.has_copy((reader, parent)) }
     }
 }
 
@@ -37,7 +44,7 @@ pub fn publish(edit state: State, sender: Name, draft: Draft, family: [Name], no
       and state.has_published(old state, Post { sender, sent: now, draft }, family)
   }
 
-  claim succeeds == is_acceptable(old state, sender, draft, now)
+  claim succeeds == is_acceptable(old state, sender, draft, family, now)
 
   sent_today = state.posts.count_by(it => it.sent_on, (sender, time.date(now)))
   if sent_today >= max_posts_per_day { fail Rejection.quota }
@@ -78,7 +85,9 @@ fn readers_of(state: State, sender: Name, draft: Draft, family: [Name]) -> List<
     if not state.has_copy((writer, parent)) { fail Rejection.withdrawn }
   }
 
-  family.filter(reader => state.has_copy((reader, parent)))
+  readers = family.filter(reader => state.has_copy((reader, parent)))
+  if readers.is_empty() { fail Rejection.withdrawn }
+  readers
 }
 
 fn add_copy(edit state: State, reader: Name, id: PostId, now: Moment) {

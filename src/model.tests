@@ -143,7 +143,8 @@ fn World.send(edit self, sender: Seat, parent: Int?, address: Address, is_food: 
 
 fn World.would_miss_its_reader(self, sender: Seat, answered: Int) -> Bool {
   writer = @sent[answered - 1].sender
-  writer != sender and not @mailboxes[writer].has_copy(answered)
+  (writer != sender and not @mailboxes[writer].has_copy(answered))
+    or @mailboxes.all(mailbox => not mailbox.has_copy(answered))
 }
 
 // It takes back what this sender was told of their own posts from this one on, and nothing else.

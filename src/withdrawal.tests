@@ -202,11 +202,18 @@ test "a post can be answered while its writer's copy is held, even if they've le
   expect broker.ask("jakarta", "REPLY 1 now chat Coming").last() == "OK 2"
 }
 
-test "a sender can answer a post that nobody will get, and nobody gets that either" {
+test "a sender can't answer a post that nobody will get" {
   var broker = with_last_days()
   broker.ask("jakarta", "POST sunset:last chat Wrong name")
   broker.ask("jakarta", "WITHDRAW 1")
-  for line in ["REPLY 1 now chat Sorry", "WITHDRAW 2"] {
-    expect broker.ask("jakarta", line) == ["OK 2"]
-  }
+  expect broker.ask("jakarta", "REPLY 1 now chat Sorry") fails :withdrawn
+  expect broker.ask("jakarta", "WITHDRAW 2") fails :sender
+}
+
+test "nor one that only went to a household that has left the family" {
+  var broker = with_last_days()
+  broker.ask("london", "POST now food Dinner")
+  broker.ask("london", "WITHDRAW 1")
+  broker.family = ["london"]
+  expect broker.ask("london", "REPLY 1 now chat Sorry") fails :withdrawn
 }
