@@ -55,15 +55,18 @@ pub fn with_last_days() -> Broker {
 pub fn Broker.ask(edit self, caller: Name, line: Str) -> ignorable List<Text> {
   reply = match protocol.parse(line) {
     :query(query) => queries.run(@state, caller, query, @family, @now)
-    :command(command) => {
-      var draft = copy @state
-      text = commands.run(edit draft, caller, command, @family, @now)
-      @commit(draft)
-      text else return @ask(caller, line)
-    }
+    :command(command) => @change(caller, command) else return @ask(caller, line)
   }
 
   reply.lines().map(each_line => copy each_line)
+}
+
+// Saves one change of a command, and returns none if it needs another.
+pub fn Broker.change(edit self, caller: Name, command: protocol.Command) -> Text? {
+  var draft = copy @state
+  reply = commands.run(edit draft, caller, command, @family, @now)
+  @commit(draft)
+  reply
 }
 
 // Lets time pass, and rings each alarm at its time.

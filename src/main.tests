@@ -646,6 +646,42 @@ test "a reply that would go to nobody is refused, and uses no id" {
   })
 }
 
+test "a reader gets all or none of a long thread, whatever arrives while it's being withdrawn" {
+  set_time_limit(120s)
+  (name, line) = each(("london", "REPLY 1 now chat Ameen"), ("jakarta", "HOLD off"))
+  family = ["jakarta", "lagos", "london"].map(own => copy own) + List.filled_by(9, n => "other{n}")
+  with_households(family.map(own => "{own}:{own}-0123456789abcdef").join(","), _ => {
+    for own in family {
+      _ = send(own, hello(own))
+      if own != "london" { expect send(own, "HOLD on") == "OK" }
+    }
+
+    _ = send("lagos", "POST now food Dinner")
+    for _ in 0..100 { _ = send("lagos", "REPLY 1 now chat More") }
+
+    // The second request arrives while the first change is being saved.
+    set_disk_fault(:slow(700ms))
+    _ = write_bytes("lagos", "WITHDRAW 1\n", 1ms)
+    _ = write_bytes(name, "{line}\n", 1ms)
+    wait(5s)
+    set_disk_fault(:ok)
+
+    told = receive("lagos")
+    expect told.lines().has("OK 1")
+    is_answered = receive("london").lines().has("OK 102")
+    for own in family {
+      if own == "london" { continue }
+      _ = send(own, "HOLD off")
+      inbox = last_words(send("{own}-again", hello(own)))
+      if told.contains("COPY 1 {own} withdrawn") {
+        expect inbox == []
+      } else {
+        expect inbox.size == 101 + Int(is_answered)
+      }
+    }
+  })
+}
+
 // ## Tokens
 
 // Starts the broker with this value of HOUSEHOLDS. The scenario gets a checkpoint from before that.

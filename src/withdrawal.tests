@@ -1,4 +1,6 @@
 import ./harness { Broker, utc, with_last_days }
+import ./delivery
+import ./posts { Draft }
 import ./queries
 
 // Returns the line of each post that has been released to a reader.
@@ -155,6 +157,55 @@ test "a long thread is withdrawn in batches, from its newest reply back" {
   } else {
     expect withdraw(edit broker.state, "jakarta", PostId(1), broker.now, batch_size: 1)
     broker.expect_at("03-08 17:53", "london", [])
+  }
+}
+
+// What may come between two changes of a long withdrawal.
+type Interruption = reply | hold_off | sunset
+
+// Everyone but London holds a food post of Lagos's until sunset, and Lagos's replies behind it.
+fn with_long_thread(reply_count: Int) -> Broker {
+  family: List<Name> = ["jakarta", "lagos", "london", "toronto"]
+  var broker = Broker { now: utc("03-08 12:00"), family }
+  for name in ["jakarta", "lagos", "toronto"] {
+    for line in ["START 2027-02-08 30", "DAY 2027-03-08 04:10 04:45 17:53 +00:00", "HOLD on"] {
+      broker.ask(name, line)
+    }
+  }
+
+  broker.ask("lagos", "POST now food Dinner")
+  draft = Draft { parent: PostId(1), when: :now, topic: :chat, body: "More" }
+  for _ in 0..reply_count {
+    _ = delivery.publish(edit broker.state, "lagos", draft, family, broker.now)
+  }
+
+  broker
+}
+
+test "a reader gets all or none of a long thread, whatever comes between two changes" {
+  set_time_limit(120s)
+  reply_count = each(400, 2_000)
+  var broker = with_long_thread(reply_count)
+  expect broker.change("lagos", :withdraw(PostId(1))) is none
+
+  var size = reply_count + 1
+  holders: List<Name> = ["jakarta", "lagos", "toronto"]
+  match each(Interruption.all) {
+    :reply => size += {
+      broker.ask("london", "REPLY 1 now chat Ameen")
+      1
+    } catch :withdrawn {
+      0
+    }
+    :hold_off => for name in holders { broker.ask(name, "HOLD off") }
+    :sunset => broker.run_until(utc("03-08 17:53"))
+  }
+
+  told = broker.ask("lagos", "WITHDRAW 1")
+  broker.run_until(utc("03-08 18:00"))
+  for name in holders {
+    is_withdrawn = told.has("COPY 1 {name} withdrawn")
+    expect broker.state.inbox_size(name) == if is_withdrawn { 0 } else { size }
   }
 }
 
