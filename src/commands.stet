@@ -62,6 +62,11 @@ pub fn run(edit state: State, caller: Name, command: Command, family: [Name], no
     }
   }
 
+  // Each change takes all or none of a reader's held thread, so nothing can come between its parts.
+  claim if command is :withdraw(id) and (old state).is_valid() {
+    withdrawal.keeps_threads_whole(old state, state, id)
+  }
+
   claim if command is :withdraw(id) { succeeds == ((old state).posts.row(id)?.sender == caller) }
 
   claim if succeeds and result is not none and command is :withdraw(id) and (old state).is_valid() {

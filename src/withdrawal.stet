@@ -22,6 +22,15 @@ pub spec fn is_answered(state: State, sender: Name, reader: Name, id: PostId) ->
   }
 }
 
+// Whether each reply that was held behind a copy has been withdrawn just if that copy has.
+pub spec fn keeps_threads_whole(before: State, after: State, id: PostId) -> Bool {
+  every key: CopyKey {
+    if is_in_thread(before, key.0, key.1, id) {
+      after.withdrawn.has(key) == after.withdrawn.has((key.0, id))
+    }
+  }
+}
+
 // Whether each reply that's held behind one of these copies comes later in the list.
 spec fn has_replies_after(state: State, keys: [CopyKey]) -> Bool {
   every i in 0..keys.size {
@@ -46,6 +55,8 @@ pub fn withdraw(
   claim state.follows_from(old state, now)
   claim if (old state).is_valid() and (old state).has_alarms(now) { state.has_alarms(now) }
   claim succeeds == ((old state).posts.row(id)?.sender == sender)
+
+  claim if (old state).is_valid() { keeps_threads_whole(old state, state, id) }
 
   // It only takes the sender's own copies, of this post and of the replies behind it.
   claim every key: CopyKey {
