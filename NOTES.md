@@ -19,6 +19,7 @@
 13. Only the household that sent a post can withdraw it.
 14. Sending my start date again never loses the Eid that I've given.
 15. If my reply is accepted, somebody has a copy. So has any other household whose post it answers, if it's still in the family.
+16. A `WITHDRAW` that's answered `OK` has taken all or none of each reader's held thread.
 
 ## Other rules
 - A sender's own household is a reader too, by its own timetable.

@@ -73,7 +73,7 @@ Like any greeting, it also waits for the food hold, and for a post that it answe
 A reader is sent nothing about a withdrawn copy, and their `NEEDS` no longer counts it. A released copy stays released, even if its reader hasn't fetched it. The post keeps its id, and still counts toward its day's 5,000. `WITHDRAW` doesn't count, and works when those are used up.
 
 Nobody gets a reply without the post that it answers, so:
-- Your own replies that are held behind a copy are withdrawn with it.
+- Your own replies that are held behind a copy are withdrawn with it. Each reader loses all of that thread or none, however long it is, and their line says which.
 - **If another household's reply is held behind a copy, that copy isn't withdrawn,** and its line still says `due` or `waiting`. Ask them to withdraw their reply, and then send `WITHDRAW` again.
 - A reader whose copy was withdrawn gets no copy of a later reply, and has no line in the answer to it.
 - A reply to another household's post gets `ERR withdrawn` if that household has no copy of the post, held or released. Use `POST` instead. The writer can still answer it, for those who got it.
@@ -105,6 +105,7 @@ From then, if your hold is on, food that would otherwise be released waits, what
 - A post within the quota is accepted, unless it answers one that its sender can't have seen, or that none of the family has a copy of, or whose writer is another household and has none. Each household gets a copy, except that a reply leaves out those who will never get the post that it answers. A `POST now chat` is released to every household at once.
 - If a post or a reply is accepted, somebody in the family has a copy. So has any other household whose post it answers, if it's still in the family.
 - A `WITHDRAW` is refused just when the post isn't the caller's. It only takes held copies of that post, and of the caller's own replies behind them. No other request, and no release of held posts, withdraws a copy.
+- Each change that a `WITHDRAW` saves takes all or none of a reader's held thread: the replies behind a copy are withdrawn just when that copy is.
 - Once a `WITHDRAW` is done, a copy of that post is only still held if another household's reply is held behind it.
 - A sender is told that a copy is withdrawn just when it is.
 - A sender is never told that a copy is waiting for a start date, a day or an Eid that its reader has supplied, unless food that the reader holds has met that start date's lapse.
@@ -134,13 +135,13 @@ From then, if your hold is on, food that would otherwise be released waits, what
 The first five rules about saved data are also checked on every change, which isn't saved if one fails.
 
 ### What's only tested
-Besides those gaps, only tests cover reading `HOUSEHOLDS`, that every token it accepts can sign in, reading a request's line, where `HELLO … new` begins, reading the clock for `WHEN`, wording the replies and the `MSG` lines, `NEEDS` and `TIMETABLE`, ringing the alarms, waking a connection for a new post, keeping a held post's text out of replies, judging whether there's room for a post and for releasing what's held, and surviving crashes, full disks and a clock that's set back.
+Besides those gaps, only tests cover reading `HOUSEHOLDS`, that every token it accepts can sign in, reading a request's line, where `HELLO … new` begins, reading the clock for `WHEN`, wording the replies and the `MSG` lines, `NEEDS` and `TIMETABLE`, ringing the alarms, waking a connection for a new post, keeping a held post's text out of replies, judging whether there's room for a post and for releasing or withdrawing what's held, and surviving crashes, full disks and a clock that's set back.
 
 Random weeks also compare the broker with a plain version of it. They have three senders, offsets from -12:00 to +14:00 that include odd ones, times across midnight, outages, both ends of a month of 29 or 30 days, Eids that are given, moved and forgotten, posts that are withdrawn from threads, and start dates that lapse.
 
 ## What it leaves out
 - **If you fly far east, supply the new day first.** The broker takes it that a missing day doesn't run into the supplied days around it. If its dawn comes before the midnight that ends your last supplied day, you could be sent food in the first hours of your fast.
-- All posts are kept, even withdrawn ones, on disk and in memory. One client at its quota can add 40 MB a day. Near its memory limit (`STET_MEMORY`, or else the machine's), the broker answers new posts with `ERR full`, and keeps the rest of its room for releasing those that it holds.
+- All posts are kept, even withdrawn ones, on disk and in memory. One client at its quota can add 40 MB a day. Near its memory limit (`STET_MEMORY`, or else the machine's), the broker answers new posts with `ERR full`, and keeps the rest of its room for releasing or withdrawing those that it holds.
 - A thread has no limit. A reply or a `WHEN` takes time for each held post above it and each reader, about 0.1 s for 2,500 posts and 12 readers, and other requests wait meanwhile. A `WITHDRAW` looks through all that's held, about 0.1 s for 5,000 posts and 12 readers.
 - If a `POST` gets `ERR unsure` or no reply, it may have been saved, and sending it again makes a second post.
-- A `WITHDRAW` that takes over 1,000 copies, counting your replies, is saved in batches. If it gets `ERR unsure` or no reply, only some may be withdrawn, so send it again.
+- A `WITHDRAW` that takes over 1,000 copies, counting your replies, is saved a few readers at a time. If it gets `ERR unsure` or no reply, only some readers' threads may be withdrawn, so send it again. Other requests that write wait while one reader's thread is withdrawn, about 1 s for 80,000 replies.

@@ -10,7 +10,7 @@ import ./state { Alarm, CopyKey, Held, Release, State, new_copy_moves_no_other }
 const max_posts_per_day = 5_000
 
 // More copies than this are released or withdrawn in several changes, so that other writers don't
-// wait for all of them.
+// wait for all of them. But one reader's thread is always withdrawn in one.
 pub const max_batch_size = 1_000
 
 // A post within the quota is accepted, unless it answers one that its sender can't have seen, or

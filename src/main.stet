@@ -55,7 +55,10 @@ fn main() {
   options = cli.read<Options>("after-sunset")
   family = credentials.read_family()
   data: Path = options.data?.path() else "data"
-  with saved_state.Store = database.open_in(data) {
+
+  // A thread has no limit, and a reader's share of one is withdrawn in one change.
+  with saved_state.Store =
+      database.open_in(data, saved_state.Options { max_change_bytes: system.no_limit }) {
     database.upkeep().run(() => serve(options.listen, family))
   }
 }

@@ -648,7 +648,8 @@ test "a reply that would go to nobody is refused, and uses no id" {
 
 test "a reader gets all or none of a long thread, whatever arrives while it's being withdrawn" {
   set_time_limit(120s)
-  (name, line) = each(("london", "REPLY 1 now chat Ameen"), ("jakarta", "HOLD off"))
+  (name, line) =
+    each(("london", "REPLY 1 now chat Ameen"), ("jakarta", "HOLD off"), ("other8", "HOLD off"))
   family = ["jakarta", "lagos", "london"].map(own => copy own) + List.filled_by(9, n => "other{n}")
   with_households(family.map(own => "{own}:{own}-0123456789abcdef").join(","), _ => {
     for own in family {

@@ -19,6 +19,10 @@ const max_line_size = 8_192
 const memory_per_batch = 4 << 20
 const memory_per_held_copy = 400
 
+// A reader's thread is withdrawn in one change, which takes this much for each copy. The most that
+// was measured was about 1,300 bytes, with the longest name.
+fn memory_to_withdraw(reader: Name) -> Int { 500 + 16 * reader.size }
+
 pub const options: listener.Options = listener.Options {
   request_read_timeout: 60s,
   shutdown_timeout: 4s,
@@ -142,12 +146,12 @@ fn respond(caller: Name, line: [u8], family: [Name]) -> Text {
 
   match protocol.parse(line) {
     :query(query) => queries.run(database.state(), caller, query, family, Clock.now())
-    :command(:post(_)) if not has_room_for_posts() => fail Rejection.full
+    :command(:post(_)) if not has_room_for_posts(family) => fail Rejection.full
     :command(command) => save(caller, command, family)
   }
 }
 
-// Each command is one change, except that withdrawing a long thread takes several.
+// Each command is one change, except that withdrawing many readers' long threads takes several.
 fn save(caller: Name, command: Command, family: [Name]) -> Text {
   var is_partly_saved = false
   loop {
@@ -165,10 +169,12 @@ fn save(caller: Name, command: Command, family: [Name]) -> Text {
   }
 }
 
-// Posts are refused while there's still room to release those that have been accepted.
-fn has_room_for_posts() -> Bool {
-  held_count = database.state().held.size()
-  config.has_memory_for_growth(memory_per_batch + held_count * memory_per_held_copy)
+// Posts are refused while there's still room to release or withdraw those that have been accepted.
+fn has_room_for_posts(family: [Name]) -> Bool {
+  state = database.state()
+  to_release = state.held.size() * memory_per_held_copy
+  to_withdraw = family.map(reader => state.held.count_under(reader) * memory_to_withdraw(reader))
+  config.has_memory_for_growth(memory_per_batch + max(to_release, to_withdraw.max() else 0))
 }
 
 fn refusal(reason: Rejection) -> Text { "ERR {reason.word()} {reason.advice}\n" }

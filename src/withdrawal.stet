@@ -7,6 +7,7 @@ import ./state { CopyKey, State, Withdrawal }
 
 // Whether a copy is held, and is of this post or of a reply that's held behind it.
 pub spec fn is_in_thread(state: State, reader: Name, link: PostId, id: PostId) -> Bool {
+  claim if result { state.held.has((reader, id)) }
   decreases max(Int(link), 0)
 
   if not state.held.has((reader, link)) { return false }
@@ -31,19 +32,34 @@ pub spec fn keeps_threads_whole(before: State, after: State, id: PostId) -> Bool
   }
 }
 
-// Whether each reply that's held behind one of these copies comes later in the list.
-spec fn has_replies_after(state: State, keys: [CopyKey]) -> Bool {
-  every i in 0..keys.size {
+// Whether each reply that's held behind one of these copies is among them too.
+spec fn has_held_replies(state: State, keys: [CopyKey]) -> Bool {
+  every key in keys {
     every reply: PostId {
-      if state.held.has((keys[i].0, reply)) and state.parent_of(reply) == keys[i].1 {
-        any j in i + 1..keys.size { keys[j] == (keys[i].0, reply) }
+      if state.held.has((key.0, reply)) and state.parent_of(reply) == key.1 {
+        keys.has((key.0, reply))
       }
     }
   }
 }
 
-// Returns false if it stopped after a full batch, and has to be run again. Alarms are left alone,
-// since one that rings with nothing due is set again for the next copy.
+// Then they have a copy's whole thread if they have that copy.
+proof fn has_whole_thread(state: State, keys: [CopyKey], reader: Name, link: PostId, id: PostId) {
+  claim if has_held_replies(state, keys)
+      and keys.has((reader, id))
+      and is_in_thread(state, reader, link, id) {
+    keys.has((reader, link))
+  }
+
+  decreases max(Int(link), 0)
+
+  if state.parent_of(link) is some(parent) and 0 <= Int(parent) < Int(link) {
+    has_whole_thread(state, keys, reader, parent, id)
+  }
+}
+
+// Returns false if it left some readers for another batch, and has to be run again. Alarms are left
+// alone, since one that rings with nothing due is set again for the next copy.
 pub fn withdraw(
   edit state: State,
   sender: Name,
@@ -74,25 +90,38 @@ pub fn withdraw(
 
   if state.posts.get(id)?.sender != sender { fail Rejection.sender }
 
-  // The newest go first, so that no batch leaves a reply behind a copy that's gone.
-  going = copies_to_withdraw(state, sender, id, batch_size)
-  withdraw_copies(edit state, going.last_items(batch_size), now)
-  going.size <= batch_size
+  batch = next_batch(state, sender, id, batch_size)
+  prove every key: CopyKey {
+    if state.is_valid() and is_in_thread(state, key.0, key.1, id) and batch.keys.has((key.0, id)) {
+      batch.keys.has(key)
+    }
+  } by {
+    has_whole_thread(state, batch.keys, key.0, key.1, id)
+  }
+
+  withdraw_copies(edit state, batch.keys, now)
+  batch.is_last
 }
 
-// It stops looking once it has more than a batch.
-fn copies_to_withdraw(state: State, sender: Name, id: PostId, batch_size: Size) -> List<CopyKey> {
-  claim if state.is_valid() { has_replies_after(state, result) }
+data Batch { keys: List<CopyKey>, is_last: Bool }
+
+// A reply, a setting or a sunset may come between two batches, so no reader's thread is split. One
+// that's longer than `batch_size` has a batch to itself.
+fn next_batch(state: State, sender: Name, id: PostId, batch_size: Size) -> Batch {
+  claim if state.is_valid() { has_held_replies(state, result.keys) }
   claim if state.is_valid() {
-    every key in result {
-      state.posts.row(key.1)?.sender == sender and is_in_thread(state, key.0, key.1, id)
+    every key in result.keys {
+      state.posts.row(key.1)?.sender == sender
+        and is_in_thread(state, key.0, key.1, id)
+        and result.keys.has((key.0, id))
     }
   }
 
-  claim if state.is_valid() and result.size <= batch_size {
+  claim result.is_last or not result.keys.is_empty()
+  claim if state.is_valid() and result.is_last {
     every reader: Name {
       if state.held.has((reader, id)) {
-        result.has((reader, id)) or is_answered(state, sender, reader, id)
+        result.keys.has((reader, id)) or is_answered(state, sender, reader, id)
       }
     }
   }
@@ -107,23 +136,27 @@ fn copies_to_withdraw(state: State, sender: Name, id: PostId, batch_size: Size) 
       }
     }
 
-    if going.size > batch_size { break }
     if held_id != id { continue }
 
     // No reply can be released without the post that it answers, so those behind a copy go with it.
     // If one of them isn't this sender's to withdraw, they all stay.
     thread = with_held_replies(state, reader, id)
-    if thread.all(key => state.post(key.1).sender == sender) { going += thread }
+    if not thread.all(key => state.post(key.1).sender == sender) { continue }
+    if not going.is_empty() and going.size + thread.size > batch_size {
+      return Batch { keys: going, is_last: false }
+    }
+
+    going += thread
   }
 
-  going
+  Batch { keys: going, is_last: true }
 }
 
 // Returns a copy, and then each reply that's held behind it at any depth. A reply is newer than its
 // parent, so one pass finds them all.
 fn with_held_replies(state: State, reader: Name, id: PostId) -> List<CopyKey> {
   claim result.first() == (reader, id)
-  claim if state.is_valid() { has_replies_after(state, result) }
+  claim if state.is_valid() { has_held_replies(state, result) }
   claim if state.is_valid() and state.held.has((reader, id)) {
     every key in result { key.0 == reader and is_in_thread(state, reader, key.1, id) }
   }

@@ -145,19 +145,11 @@ test "a sender's own replies go with a withdrawn copy, for that reader alone" {
   broker.expect_at("03-08 17:53", "london", ["Dates"])
 }
 
-test "a long thread is withdrawn in batches, from its newest reply back" {
-  var broker = with_invitation()
-  for line in ["REPLY 1 now chat At ours", "REPLY 2 now chat At six"] {
-    broker.ask("jakarta", line)
-  }
-
-  expect not withdraw(edit broker.state, "jakarta", PostId(1), broker.now, batch_size: 2)
-  if each(false, true) {
-    broker.expect_at("03-08 17:53", "london", ["Dinner"])
-  } else {
-    expect withdraw(edit broker.state, "jakarta", PostId(1), broker.now, batch_size: 1)
-    broker.expect_at("03-08 17:53", "london", [])
-  }
+test "a batch takes as many whole threads as fit, and at least one" {
+  (batch_size, taken) = each((1, 3), (5, 3), (6, 6), (8, 6), (9, 9))
+  var broker = with_long_thread(2)
+  expect withdraw(edit broker.state, "lagos", PostId(1), broker.now, batch_size) == (taken == 9)
+  expect broker.state.withdrawn.size() == taken
 }
 
 // What may come between two changes of a long withdrawal.

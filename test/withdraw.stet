@@ -4,12 +4,13 @@ import settings
 import ./broker { Client, start_broker, stop_broker }
 
 // One household fills the broker with a thread that everyone holds, and then takes it all back.
-fn check_withdrawal(port: net.Port, family_size: Size, name_size: Size) {
+fn check_withdrawal(port: net.Port, family_size: Size, name_size: Size, text_size: Size) {
   family = List.filled_by(family_size, index => index.zero_pad(name_size))
   broker = start_broker(port, family, "withdrawn-{family_size}-{name_size}", "32M")
   var sender = Client(port, family[0], 0), accepted = 0
   loop {
-    sender.send(if accepted == 0 { "POST eid chat x" } else { "REPLY 1 now chat x" })
+    request = if accepted == 0 { "POST eid" } else { "REPLY 1 now" }
+    sender.send("{request} chat {"x".repeat(text_size)}")
     if sender.next_line().starts_with("ERR full") { break }
     accepted += 1
     for _ in family[1..] { sender.read("COPY {accepted} ") }
@@ -29,6 +30,9 @@ fn check_withdrawal(port: net.Port, family_size: Size, name_size: Size) {
 
 fn main() {
   port = settings.port("PORT") else panic("PORT isn't set")
-  check_withdrawal(port, family_size: 12, name_size: 8)
-  check_withdrawal(port, family_size: 40, name_size: 64)
+  check_withdrawal(port, family_size: 12, name_size: 8, text_size: 1)
+  check_withdrawal(port, family_size: 40, name_size: 64, text_size: 1)
+
+  // One reader's thread is several times the size of a batch.
+  check_withdrawal(port, family_size: 1, name_size: 64, text_size: 2_000)
 }
