@@ -683,6 +683,50 @@ test "a reader gets all or none of a long thread, whatever arrives while it's be
   })
 }
 
+// ## A clock that's put right
+
+test "food that a fast clock held comes once the clock is put right, and only once" {
+  is_stopped = each(false, true)
+  with_broker(() => {
+    connect_with_london_alone()
+    close("london")
+    set_clock("03-09 06:00")
+    expect send("jakarta", "POST now food Biryani")
+      .contains("COPY 1 london due 2027-03-09T17:55:00Z")
+
+    if is_stopped { send_sigterm() }
+    set_clock("03-08 23:01")
+    if is_stopped { start([]) }
+
+    first = send("reader", hello("london"))
+    later = write_bytes("reader", "", 50s).bytes().utf8_lossy()
+    expect "{first}\n{later}".trim_end().lines()
+      == ["OK london 0", "MSG 1 1 jakarta 2027-03-09T06:00:00Z - now food Biryani"]
+
+    set_clock("03-09 17:55")
+    expect receive("reader") == ""
+  })
+}
+
+test "food still comes at sunset after the clock was a year fast for five seconds" {
+  with_broker(() => {
+    connect_with_london_alone()
+    due = "COPY 1 london due 2027-03-08T17:53:00Z"
+    expect send("jakarta", "POST now food Biryani").contains(due)
+
+    move_clock(24h * 366)
+    wait(5s)
+    set_clock("03-08 12:01")
+    wait(1m)
+    expect send("jakarta", "WHEN 1").contains(due)
+    expect receive("london") == ""
+
+    set_clock("03-08 17:52")
+    expect last_words(write_bytes("london", "", 5m).bytes().utf8_lossy()) == ["Biryani"]
+    expect 0 <= checkpoint().at - utc("03-08 17:53").ms() < 1000
+  })
+}
+
 // ## Tokens
 
 // Starts the broker with this value of HOUSEHOLDS. The scenario gets a checkpoint from before that.
