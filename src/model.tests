@@ -48,6 +48,7 @@ type Step =
   | pass(Hours)
   | reach(Seat, Event, minutes: Nudge)
   | outage(Hours)
+  | set_back(Hours)
 
 data World {
   broker: Broker,
@@ -58,6 +59,7 @@ data World {
   sent: List<Sent> = [],
   arrived: List<(Int, Int)> = [],
   told: Map<(Int, Int), Text> = Map(),  // what the sender last heard of each held copy
+  set_back_to: Int? = none,             // the earliest that the clock has been set back to
 }
 
 fn World.new(year: Year, week: Week, first_city: City) -> World {
@@ -206,15 +208,25 @@ fn World.play(edit self, step: Step) {
 
       @run_until(@homes[seat].minute(day, event) + minutes)
     }
-    :outage(hours) => {
-      @told.retain((_, words) => words.starts_with("waiting") or words == "withdrawn")
-      @broker.now += 1h * hours
-      @run_until(@now())
-    }
+    :outage(hours) => @jump(hours * hour)
+    :set_back(hours) => @jump(-hours * hour)
   }
 
   @check()
   @compare_with_plain()
+}
+
+// The clock skips these minutes, or goes back if they're negative. Nobody sends anything.
+fn World.jump(edit self, minutes: Int) {
+  @broker.now += 1m * minutes
+  now = @now()
+  if minutes < 0 {
+    @set_back_to = min(@set_back_to else now, now)
+    for edit mailbox in @mailboxes { mailbox.forget_waits_after(now) }
+  }
+
+  @told.retain((_, words) => words == "withdrawn" or (minutes > 0 and words.starts_with("waiting")))
+  @run_until(now)
 }
 
 fn World.run_until(edit self, minute: Int) {
@@ -237,7 +249,7 @@ fn World.compare_with_plain(edit self) {
     var needs = Map<Text, Int>()
     for index, outcome in mailbox.outcomes(home, @now()) {
       words = match outcome {
-        :kept(:at(minute)) if minute <= @now() => "released {utc_word(minute)}"
+        :kept(:at(minute)) if mailbox.inbox.has(index + 1) => "released {utc_word(minute)}"
         :kept(:at(minute)) => "due {utc_word(minute)}"
         :kept(:waiting(need)) => "waiting {need}"
         :lost(:withdrawn) => "withdrawn"
@@ -314,7 +326,11 @@ fn World.check_wait(self, seat: Seat, id: Int, date: Str) {
   parent_words = @told.get((seat, parent)) else panic("it was checked first")
   turn = time.parse(parent_words.cut(' ').1 else "") else return  // The parent is waiting too.
   day = (time.Date.parse(date) else panic("it's a date")).day_number()
-  expect not has_gone_by(@homes[seat], day, :sunset, turn.seconds() / 60)
+  var minute = turn.seconds() / 60
+
+  // If the clock has been set back since the post came, the reply may have had an earlier turn.
+  if @arrived.has((seat, parent)) { minute = min(minute, @set_back_to else minute) }
+  expect not has_gone_by(@homes[seat], day, :sunset, minute)
 }
 
 fn World.check_arrival(self, seat: Seat, id: Int) {
@@ -477,4 +493,47 @@ test "the rules hold in a second year, whoever forgets their start date" (
   }
 
   for _ in 0..8 { world.play(:pass(14)) }
+}
+
+// How far a clock may be ahead.
+table Lead     | minutes: Int {
+  minutes_fast | 5
+  hours_fast   | 7 * hour
+  days_fast    | 2 * whole_day
+  month_fast   | 31 * whole_day
+  year_fast    | 366 * whole_day
+}
+
+// Food is posted before the clock goes wrong and while it's wrong, and life goes on throughout.
+test "the rules hold when a fast clock is put right" (
+  week: Week,
+  city: City,
+  outsets: [Outset; family_size],
+  hours: Hours,
+  lead: Lead,
+  spells: [[Step; 5]; 3],
+) {
+  set_time_limit(120s)
+  var world = World(:ordinary, week, city)
+  for seat, outset in outsets {
+    world.play(:start(seat, false, outset.is_short))
+    world.play(:hold(seat, true))
+    for weekday in 0..=4 {
+      if outset.gap != weekday { world.play(:supply(seat, weekday, :printed)) }
+    }
+  }
+
+  world.play(:pass(hours))
+  for (steps, minutes) in [(spells[0], lead.minutes), (spells[1], -lead.minutes)] {
+    for step in steps { world.play(step) }
+
+    world.play(:post(0, :now, true))
+    world.jump(minutes)
+    world.check()
+    world.compare_with_plain()
+  }
+
+  for step in spells[2] { world.play(step) }
+
+  for _ in 0..4 { world.play(:pass(14)) }
 }

@@ -62,6 +62,13 @@ fn Mailbox.leads_back_to(self, from: Int, id: Int) -> Bool {
   from == id or (@copies[from - 1].post.parent is some(parent) and @leads_back_to(parent, id))
 }
 
+// The clock has been set back to this minute.
+pub fn Mailbox.forget_waits_after(edit self, now: Int) {
+  for edit held in @copies {
+    if held.since is some(since) and since > now { held.since = none }
+  }
+}
+
 // Releases each copy that falls due between these two minutes.
 pub fn Mailbox.run(edit self, home: Home, from: Int, until: Int) {
   var now = from
