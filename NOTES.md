@@ -9,7 +9,7 @@
 3. If my timetable lacks the day that a post needs, the post waits. No other day stands in for it.
 4. I never get a reply before the post that it answers.
 5. I get each released post exactly once, even if the broker crashes or my connection drops.
-6. The time that a sender is told is when the copy is released, unless its reader changes something or that sender withdraws it.
+6. The time that a sender is told is when the copy is released, unless its reader changes something, that sender withdraws it or the clock is set back.
 7. Only the family can read or post, and only my household can change its timetable.
 8. If my hold is on and my start date has lapsed, no food post is released to me.
 9. If the broker starts, every household can sign in with its token.
@@ -36,7 +36,7 @@
 - With the hold on and no start date, all food posts wait. Food that waited for a start date, be it absent or lapsed, is then judged from when it began to wait, so it may need that day's row.
 - A missing day is taken not to run into the supplied days around it. Its dawn is after the midnight that ends an earlier one, its suhoor is before a later one's date begins, and its sunset is before that one's suhoor.
 - A missing day may be under way from the midnight that ends a supplied day before it, until the suhoor of a supplied day after it. With no such neighbors, that's from when its date begins at +14:00 until noon of the next date at -12:00.
-- A food post that meets a missing day waits until that day is supplied, the start date moves past it or the hold is turned off, even once the day is over. A reply can only meet one from when its reader has the post that it answers.
+- A food post that meets a missing day waits until that day is supplied, the start date moves past it or the hold is turned off, even once the day is over, unless the clock is set back to before it began to wait. A reply can only meet one from when its reader has the post that it answers.
 - A greeting about food has to wait for both its moment and the hold.
 - What fell due while the broker was down is released when it starts, but food still waits out any fast.
 - Posts that are released together come in the order that they were sent. Only a post's replies wait behind it.

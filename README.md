@@ -86,6 +86,12 @@ From then, if your hold is on, food that would otherwise be released waits, what
 
 `START` still accepts a lapsed date, and `TIMETABLE` lists its days. Chat isn't held, except behind a post that it answers, and a copy that waits for `next-ramadan`, `eid` or a missing day is still reported so.
 
+### If the machine's clock is set back
+Within a minute of that, or of starting with it set back, the broker judges every held copy by the corrected clock, with nobody asking. A wait that began at a time that's now in the future is forgotten, and one that began earlier stands. There are limits:
+- **What was released stays released,** even if a fast clock sent it early or during a fast. It isn't sent again.
+- **A post keeps the time that it was stamped with,** which its `MSG` line shows. A greeting goes by that time, so one that was stamped after a sunset is for the next, and one that was stamped after Ramadan waits for `next-ramadan`. Its sender can withdraw it and post it again.
+- A step back of up to a minute is waited out: the time of the broker's changes stands still until the clock has caught up.
+
 ## What's proved
 **When a copy is due, leaving aside any post that it answers:**
 - A reader's Ramadan has as many days as they said, one for each date from their start. Each day has the times in their own row for that date, converted exactly from local time, or has none.
@@ -118,8 +124,9 @@ From then, if your hold is on, food that would otherwise be released waits, what
 - A copy is held until it's released or withdrawn. It's never put in an inbox twice, renumbered or taken out of one, and a post is never changed.
 - No reply is left held behind a copy that's withdrawn.
 - A reply's own wait for a missing day begins no sooner than its reader gets the post that it answers.
-- Once a sender is told a time, nothing moves it or releases the copy at another, unless the reader changes a setting or that copy is withdrawn.
+- Once a sender is told a time, nothing moves it or releases the copy at another, unless the reader changes a setting, that copy is withdrawn or the clock is set back.
 - The broker has an alarm set for that time or sooner, give or take 1 ms. When it rings, each of that reader's copies whose time has come is released, or else a batch of them is, and it's set again for 1 ms later.
+- After any change, the alarms are right by the clock of that change, even if it has been set back. A wait that began later than that has an alarm that rings at once, and is forgotten by the time that its reader's backlog is done.
 
 **On a connection:**
 - The `MSG` lines that are handed to it are its own household's inbox entries, in order from the number in its `HELLO`, with no gap or repeat.
@@ -129,15 +136,16 @@ From then, if your hold is on, food that would otherwise be released waits, what
 - Where a rule says what a sender is told, what's proved is the answer that's worked out for one copy. It's only tested that each `COPY` line carries the answer for its own post and reader.
 - A large backlog and a long `WITHDRAW` go in batches. It's only tested that those run to the end.
 - The proof of told times supposes that each alarm rings on time and that the clock isn't set back. After an outage, a copy is late, and held food may have another fast to wait out.
+- It's only tested that the broker makes a change within a minute of the clock being set back.
 - The proofs about saved data start from an empty broker, and follow each change. They don't cover files that something else has edited.
 - They take the store's word for what its tables do, and say nothing of a request that panics, which saves nothing. Working out a due time from a timetable is proved to end, and never to panic.
 
 The first five rules about saved data are also checked on every change, which isn't saved if one fails.
 
 ### What's only tested
-Besides those gaps, only tests cover reading `HOUSEHOLDS`, that every token it accepts can sign in, reading a request's line, where `HELLO … new` begins, reading the clock for `WHEN`, wording the replies and the `MSG` lines, `NEEDS` and `TIMETABLE`, ringing the alarms, waking a connection for a new post, keeping a held post's text out of replies, judging whether there's room for a post and for releasing or withdrawing what's held, and surviving crashes, full disks and a clock that's set back.
+Besides those gaps, only tests cover reading `HOUSEHOLDS`, that every token it accepts can sign in, reading a request's line, where `HELLO … new` begins, reading the clock for `WHEN`, wording the replies and the `MSG` lines, `NEEDS` and `TIMETABLE`, ringing the alarms, waking a connection for a new post, keeping a held post's text out of replies, judging whether there's room for a post and for releasing or withdrawing what's held, and surviving crashes and full disks.
 
-Random weeks also compare the broker with a plain version of it. They have three senders, offsets from -12:00 to +14:00 that include odd ones, times across midnight, outages, both ends of a month of 29 or 30 days, Eids that are given, moved and forgotten, posts that are withdrawn from threads, and start dates that lapse.
+Random weeks also compare the broker with a plain version of it. They have three senders, offsets from -12:00 to +14:00 that include odd ones, times across midnight, outages, clocks that are set back, both ends of a month of 29 or 30 days, Eids that are given, moved and forgotten, posts that are withdrawn from threads, and start dates that lapse.
 
 ## What it leaves out
 - **If you fly far east, supply the new day first.** The broker takes it that a missing day doesn't run into the supplied days around it. If its dawn comes before the midnight that ends your last supplied day, you could be sent food in the first hours of your fast.

@@ -4,7 +4,7 @@ import ./household { Name }
 import ./posts { Draft, Post, PostId }
 import ./rejection { Rejection }
 import ./schedule { Schedule }
-import ./state { Alarm, CopyKey, Held, Release, State, new_copy_moves_no_other }
+import ./state { CopyKey, Held, Release, State, new_copy_moves_no_other }
 
 // This keeps one runaway client from quickly filling the broker.
 const max_posts_per_day = 5_000
@@ -102,7 +102,7 @@ fn add_copy(edit state: State, reader: Name, id: PostId, now: Moment) {
 
   state.held.insert((reader, id), Held { since: none })
   due = offer(edit state, reader, state.schedule(reader), id, now) else return
-  ring_by(edit state, reader, due)
+  state.ring_by(reader, due)
 }
 
 // Releases each of a reader's copies that's due, oldest first, and sets their alarm for the next.
@@ -140,23 +140,33 @@ pub fn settle(edit state: State, reader: Name, now: Moment, batch_size: Int = ma
   }
 
   for done, (_, id) in keys {
+    invariant state.follows_from(old state, now)
     invariant every key: CopyKey {
       if key.0 != reader and (old state).has_alarm(key, now) { state.has_alarm(key, now) }
     }
 
     invariant if (old state).is_valid() {
       every i in 0..done {
-        state.has_alarm(keys[i], now) and not state.is_ready(keys[i], now)
+        state.has_alarm(keys[i], now)
+          and not state.is_ready(keys[i], now)
+          and not state.has_future_wait(keys[i], now)
       }
     }
 
     if state.inbox_size(reader) - size_before >= batch_size {
-      return ring_by(edit state, reader, now + 1ms)  // An alarm that has rung needs a new time.
+      return state.ring_by(reader, now + 1ms)  // An alarm that has rung needs a new time.
     }
 
-    if offer(edit state, reader, schedule, id, now) is some(due) {
-      ring_by(edit state, reader, due)
-    }
+    forget_future_wait(edit state, (reader, id), now)
+    prove state.follows_from(old state, now)
+    if offer(edit state, reader, schedule, id, now) is some(due) { state.ring_by(reader, due) }
+  }
+}
+
+// A wait can only have begun after now if the clock has been set back.
+fn forget_future_wait(edit state: State, key: CopyKey, now: Moment) {
+  if state.held.get(key)?.since is some(since) and since > now {
+    state.held.put(key, Held { since: none })
   }
 }
 
@@ -204,9 +214,4 @@ fn release(edit state: State, reader: Name, id: PostId, now: Moment) {
   state.released.insert((reader, id), Release { number: state.inbox_size(reader) + 1, at: now })
 
   prove state.released.count_in(:under(reader)) == (old state).released.count_in(:under(reader)) + 1
-}
-
-fn ring_by(edit state: State, reader: Name, at: Moment) {
-  if state.alarms.get(reader) is some(alarm) and alarm.at <= at { return }
-  state.alarms.put(reader, Alarm { at })
 }

@@ -279,3 +279,32 @@ test "a household that joins later gets no replies to what it never had" {
   expect broker.inbox("lagos") == ["welcome"]
   expect broker.state.held.size() == 0
 }
+
+// ## A clock that's put right
+
+test "only the waits that began after the corrected time are forgotten" {
+  var broker = with_london_holding("02-10 12:00")  // This date is missing.
+  broker.ask("jakarta", "POST now food kolak")
+  broker.now += 24h * 366
+  broker.ask("jakarta", "POST now food dates")
+  expect broker.ask("london", "NEEDS") == ["NEED day:2027-02-10 1", "NEED start 1", "OK"]
+
+  // An older broker didn't save the time of its latest change.
+  if each(false, true) { broker.state.changed_at = none }
+  broker.now = utc("06-01 12:00")
+  broker.run_until(broker.now)
+  expect broker.inbox("london") == ["dates"]
+  expect broker.ask("london", "NEEDS") == ["NEED day:2027-02-10 1", "OK"]
+}
+
+test "what a fast clock released stays released, and a greeting goes by the time of its stamp" {
+  var broker = with_timetables()
+  broker.ask("jakarta", "POST sunset chat early")
+  broker.now = utc("02-08 18:00")
+  broker.run_until(broker.now)
+  broker.ask("jakarta", "POST sunset chat late")
+
+  broker.now = utc("02-08 11:00")
+  broker.expect_at("02-09 17:05", "london", ["late"])
+  expect broker.inbox("london") == ["early", "late"]
+}

@@ -69,8 +69,10 @@ pub fn Broker.change(edit self, caller: Name, command: protocol.Command) -> Text
   reply
 }
 
-// Lets time pass, and rings each alarm at its time.
+// Lets time pass. As main does, it notices a clock that's set back, and rings each alarm at its
+// time.
 pub fn Broker.run_until(edit self, end: Moment) {
+  if @state.may_be_ahead_of(@now) { @commit(copy @state) }
   while @state.alarms.all().to_list().min_by(((_, alarm)) => alarm.at) is some((reader, alarm)) {
     if alarm.at > end { break }
     @now = max(@now, alarm.at)
@@ -83,6 +85,7 @@ pub fn Broker.run_until(edit self, end: Moment) {
 }
 
 fn Broker.commit(edit self, take draft: State) {
+  draft.follow_clock(@now)
   var tx = saved_state.fake_tx("", @now)
   saved_state.run_rules(@state, draft, edit tx)
   expect tx.broken_rule is none

@@ -8,6 +8,7 @@ import system
 import tasks
 import server/jobs
 import server/listener
+import server/rules
 import server/saved_state
 import ./credentials
 import ./delivery
@@ -16,8 +17,9 @@ import ./state { database }
 import ./talk
 import ./wording
 
-// The data only changes by a request or an alarm, and a post is only shown from an inbox.
-claim never uses saved_state.Database.change except [talk.respond, ring_alarms]
+// The data only changes by a request, an alarm or the clock, and a post is only shown from an
+// inbox.
+claim never uses saved_state.Database.change except [talk.respond, ring_alarms, watch_clock]
 claim never uses talk.respond except [talk.handle_connection]
 claim never uses wording.message except [queries.message]
 claim never uses queries.message except [talk.send_new_messages]
@@ -35,6 +37,16 @@ fn ring_alarms() {
   )
 }
 
+// Any change notices a clock that has been set back, so this makes an empty one if nobody else has.
+fn watch_clock() {
+  while tasks.sleep(1s) is :woke {
+    if not database.state().may_be_ahead_of(Clock.now()) { continue }
+    database.change(rules.no_caller(), (_, _) => {}) catch failure {
+      Log.line("can't follow the clock: {failure}")
+    }
+  }
+}
+
 fn serve(address: net.Address, family: talk.Family) {
   has_listened = listener.serve(
     address.host,
@@ -43,7 +55,7 @@ fn serve(address: net.Address, family: talk.Family) {
     port => Console.line("listening on {address.line_with_port(port)}"),
     connection => talk.handle_connection(edit connection, family),
     talk.send_goodbye,
-    background: ring_alarms,
+    background: () => { _ = tasks.all(ring_alarms, watch_clock) },
   )
   if not has_listened { tasks.quit(1) }
 }

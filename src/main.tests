@@ -727,6 +727,38 @@ test "food still comes at sunset after the clock was a year fast for five second
   })
 }
 
+test "a clock that's wrong for a moment is noticed too, even if the disk is full for a while" {
+  with_broker(() => {
+    connect_with_london_alone()
+    move_clock(24h * 366)
+    expect send("jakarta", "POST now food Biryani").contains("COPY 1 london waiting start")
+    if each(false, true) { set_disk_fault(:full) }
+    set_clock("03-08 12:01")
+    wait(10s)
+
+    set_disk_fault(:ok)
+    wait(10s)
+    expect send("jakarta", "WHEN 1").contains("COPY 1 london due 2027-03-08T17:53:00Z")
+  })
+}
+
+test "whatever fails as a fast clock is put right, held food and its reply come once each" {
+  with_broker(() => {
+    connect_with_london_alone()
+    set_clock("03-09 06:00")
+    _ = send("jakarta", "POST now food Biryani\nREPLY 1 now chat yum")
+    simulate(() => {
+      set_clock("03-08 23:01")
+      wait(3s)
+    })
+
+    power_loss()
+    start([])
+    wait(5s)
+    expect last_words(send("again", hello("london"))) == ["Biryani", "yum"]
+  })
+}
+
 // ## Tokens
 
 // Starts the broker with this value of HOUSEHOLDS. The scenario gets a checkpoint from before that.

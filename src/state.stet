@@ -54,6 +54,9 @@ pub type State {
   pub released: store.Table<CopyKey, Release, store.InMemory, ReleaseIndexes> = store.Table(),
   pub withdrawn: store.Table<CopyKey, Withdrawal> = store.Table(),
   pub alarms: store.Table<Name, Alarm, store.InMemory, AlarmIndexes> = store.Table(),
+
+  // What the clock said at the latest change. Data that an older broker saved doesn't have it.
+  pub changed_at: Moment? = none,
 }
 
 pub State is store.Tables
@@ -61,6 +64,10 @@ pub State is store.Tables
 pub const database = saved_state.Database<State>.new()
 
 pub State is saved_state.Stored {
+  fn add_to_change(_before: State, edit after: State, edit tx: saved_state.Tx) {
+    after.follow_clock(tx.now)
+  }
+
   fn rules(before: State, after: State, edit tx: saved_state.Tx) {
     posts_are_fixed = after.posts.all_old_rows(before.posts, _ => false)
     kept_posts_are_fixed = tx.keeps_rule("a post is never changed or removed", posts_are_fixed)
@@ -114,7 +121,14 @@ pub State is saved_state.Stored {
       // A reply doesn't begin to wait for a missing day until its reader has the post it answers.
       proved require if before.is_valid() { after.waits_began_in_turn(before, tx.now) }
 
-      // No change leaves a copy that has a due time without an alarm.
+      // No change leaves a copy that has a due time without an alarm, whatever the clock has done
+      // since the last one.
+      proof if before.changed_at is some(latest) and latest <= tx.now and before.had_alarms() {
+        alarms_stay_set(before, latest, tx.now)
+      }
+
+      proved require after.changed_at == tx.now
+      proved require if before.is_valid() and before.had_alarms() { after.has_alarms(tx.now) }
       proved require if before.is_valid() and before.has_alarms(tx.now) { after.has_alarms(tx.now) }
 
       // Nor does one move a time that a sender was told, unless it changes the reader's settings
@@ -122,6 +136,35 @@ pub State is saved_state.Stored {
       proved require if before.is_valid() { after.keeps_to_schedule(before, tx.now) }
     }
   }
+}
+
+// Whether held copies may have been judged at a time that's still to come.
+pub fn State.may_be_ahead_of(self, now: Moment) -> Bool {
+  latest = @changed_at else return true
+  now < latest
+}
+
+// Ends every change. If the clock has been set back, alarms may be late and waits may be wrong, so
+// each reader's alarm rings at once, to have their copies judged again.
+pub fn State.follow_clock(edit self, now: Moment) {
+  claim identical(self, State { ..old self, alarms: @alarms, changed_at: now })
+  claim if (old self).may_be_ahead_of(now) or (old self).has_alarms(now) { @has_alarms(now) }
+
+  if @may_be_ahead_of(now) {
+    keys = @held.all().keys()
+    for done, (reader, _) in keys {
+      invariant every key in keys[..done] { @alarms.row(key.0) is some(alarm) and alarm.at <= now }
+
+      @ring_by(reader, now)
+    }
+  }
+
+  @changed_at = now
+}
+
+pub fn State.ring_by(edit self, reader: Name, at: Moment) {
+  if @alarms.get(reader) is some(alarm) and alarm.at <= at { return }
+  @alarms.put(reader, Alarm { at })
 }
 
 pub fn State.household(self, name: Name) -> Household { @households.get(name) else Household {} }

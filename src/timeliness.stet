@@ -24,11 +24,21 @@ pub spec fn State.blocker(self, key: CopyKey) -> PostId? {
   if @released.row((key.0, parent)) is none { parent } else { none }
 }
 
+// Whether a copy began to wait by a clock that has since been set back to before that.
+pub spec fn State.has_future_wait(self, key: CopyKey, now: Moment) -> Bool {
+  @held.row(key) is some(held) and held.since is some(since) and since > now
+}
+
 // ## Alarms
 
-// If time is all that a copy waits for, its reader's alarm rings by then, or else is ringing now.
-// The 1 ms is the pause between two batches of a backlog.
+// If time is all that a copy waits for, its reader's alarm rings by then, or else is ringing now,
+// as it is for a wait that's to be forgotten. The 1 ms is the pause between two batches of a
+// backlog.
 pub spec fn State.has_alarm(self, key: CopyKey, now: Moment) -> Bool {
+  if @has_future_wait(key, now) {
+    return @alarms.row(key.0) is some(alarm) and alarm.at <= now + 1ms
+  }
+
   if @is_timed(key) and @blocker(key) is none {
     @alarms.row(key.0) is some(alarm)
       and (alarm.at <= now + 1ms or (@own_time(key, now) is some(due) and alarm.at <= due))
@@ -39,7 +49,14 @@ pub spec fn State.has_alarms(self, now: Moment) -> Bool {
   every key: CopyKey { @has_alarm(key, now) }
 }
 
-pub proof fn new_state_has_alarms(now: Moment) { claim State {}.has_alarms(now) }
+// Whether the alarms were right at the latest change. Nothing is supposed of an older broker's.
+pub spec fn State.had_alarms(self) -> Bool {
+  if @changed_at is some(latest) { @has_alarms(latest) }
+}
+
+pub proof fn new_state_has_alarms(now: Moment) {
+  claim State {}.has_alarms(now) and State {}.had_alarms()
+}
 
 // `State.rules` covers each change, and this covers the time between them.
 pub proof fn alarms_stay_set(state: State, now: Moment, later: Moment) {
@@ -64,7 +81,8 @@ pub spec fn State.told_time(self, reader: Name, id: PostId, now: Moment) -> Mome
 }
 
 // Unless its reader's settings have changed, each copy of an earlier post is as it was, or was due
-// now and has been released, or had no time and has begun to wait, or has been withdrawn.
+// now and has been released, or had no time and has begun to wait, or has been withdrawn, or had a
+// wait to be forgotten.
 pub spec fn State.keeps_to_schedule(self, earlier: State, now: Moment) -> Bool {
   every key: CopyKey {
     if identical(@households.row(key.0), earlier.households.row(key.0))
@@ -78,7 +96,10 @@ pub spec fn State.keeps_to_schedule(self, earlier: State, now: Moment) -> Bool {
       was_withdrawn = earlier.held.has(key) and @withdrawn.has(key)
 
       @posts.row(key.1) == post
-        and (is_as_it_was or was_withdrawn or (had_its_turn and (went_on_time or began_to_wait)))
+        and (is_as_it_was
+          or was_withdrawn
+          or earlier.has_future_wait(key, now)
+          or (had_its_turn and (went_on_time or began_to_wait)))
     }
   }
 }
@@ -95,6 +116,7 @@ pub proof fn no_change_moves_a_told_time(
   require before.is_valid() and after.is_valid() and after.keeps_to_schedule(before, now)
   require before.posts.row(id) is not none and not after.withdrawn.has((reader, id))
   require identical(after.households.row(reader), before.households.row(reader))
+  require every link: PostId { not before.has_future_wait((reader, link), now) }
   claim after.told_time(reader, id, now) == before.told_time(reader, id, now)
   decreases max(Int(id), 0)
 
@@ -130,10 +152,10 @@ pub proof fn told_time_stands_until_the_alarm(
   }
 }
 
-// Whether none of a reader's held copies is ready to be released.
+// Whether none of a reader's held copies is ready to be released, or has a wait to be forgotten.
 pub spec fn State.is_settled(self, reader: Name, now: Moment) -> Bool {
   every key: CopyKey {
-    if key.0 == reader { not @is_ready(key, now) }
+    if key.0 == reader { not @is_ready(key, now) and not @has_future_wait(key, now) }
   }
 }
 

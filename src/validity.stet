@@ -60,14 +60,15 @@ spec fn State.keeps_withdrawals_of(self, earlier: State) -> Bool {
 }
 
 // A copy only begins to wait on its reader's timetable when nothing else is ahead of it, and then
-// from that time. So no day before a reply's turn can hold it up.
+// from that time. So no day before a reply's turn can hold it up. A wait is only forgotten if it
+// began after now.
 pub spec fn State.waits_began_in_turn(self, earlier: State, now: Moment) -> Bool {
   every key: CopyKey {
     if @held.row(key) is some(held) and earlier.held.row(key) != held {
       if held.since is some(since) {
         since == now and @blocker(key) is none
       } else {
-        earlier.held.row(key) is none
+        earlier.held.row(key) is none or earlier.has_future_wait(key, now)
       }
     }
   }
