@@ -1,8 +1,5 @@
 # Notes
 
-## Open questions
-1. **Should `WITHDRAW` take other households' replies with it?** Say London's copy of Jakarta's post is held, and so is Lagos's reply behind it. If that copy were withdrawn, the reply would have to go without its post (against rule 4), or never go (against rules 6 and 13). The ticket doesn't mention replies, so those rules win: that one copy stays held, and Jakarta sees it as `due` or `waiting`. Jakarta can withdraw it once Lagos has withdrawn the reply. If you'd rather that the reply were dropped for London, rules 6 and 13 need that exception.
-
 ## What must always hold
 1. A greeting for a sunset or a predawn meal reaches me at my own, and never earlier.
 2. If I ask for food posts to be held, none is released to me while I fast, and they come at sunset.
@@ -43,7 +40,7 @@
 - Across connections, "exactly once" rests on the number in `HELLO`, since only the client knows what it read. Two devices of one household each get every post.
 - A household can answer only a post that it wrote or has been sent, and can ask `WHEN` only of its own.
 - A household that's added later gets no earlier posts, and no replies to them.
-- A withdrawn copy takes with it the sender's own replies that are held behind it, for that reader alone. If another household's reply is held behind it, at any depth, none of them is withdrawn.
+- A withdrawn copy takes with it the sender's own replies that are held behind it, for that reader alone. `WITHDRAW` never takes another household's reply, so if one is held behind it, at any depth, none of them is withdrawn.
 - A reader whose copy was withdrawn gets no copy of a later reply to it, and so has no `COPY` line for that reply. If they wrote the post, only they can answer it, and that holds even once they've left `HOUSEHOLDS`.
 - `WITHDRAW` also covers a copy whose time has come but that hasn't been released yet, and one for a household that's no longer in `HOUSEHOLDS`.
 - A line that isn't a command, a line that's too long and a refused `HELLO` each close the connection. Blank lines are ignored after `HELLO`.
