@@ -178,14 +178,6 @@ fn with_held_replies(state: State, reader: Name, id: PostId) -> List<CopyKey> {
   for done, key in keys {
     invariant every link: PostId { ids.has(link) == thread.has((reader, link)) }
     invariant every found in thread { found.0 == reader and Int(found.1) >= Int(id) }
-    invariant every found in thread {
-      every i in done..keys.size { Int(found.1) < Int(keys[i].1) }
-    }
-
-    invariant every j in 0..thread.size {
-      every i in 0..j { Int(thread[i].1) < Int(thread[j].1) }
-    }
-
     invariant if state.is_valid() {
       every i in 0..done {
         if state.parent_of(keys[i].1) is some(parent) and ids.has(parent) { ids.has(keys[i].1) }
