@@ -6,7 +6,7 @@
 3. If my timetable lacks the day that a post needs, the post waits. No other day stands in for it.
 4. I never get a reply before the post that it answers.
 5. I get each released post exactly once, even if the broker crashes or my connection drops.
-6. The time that a sender is told is when the copy is released, unless its reader changes something, that sender withdraws it or the clock is set back.
+6. The time that a sender is told is when the copy is released, unless its reader changes something, that sender withdraws it or it was told by a clock that's since been set back.
 7. Only the family can read or post, and only my household can change its timetable.
 8. If my hold is on and my start date has lapsed, no food post is released to me.
 9. If the broker starts, every household can sign in with its token.
