@@ -5,23 +5,85 @@ import tasks
 import server/scenarios {
   checkpoint, close, move_clock, power_loss, send_sigterm, set_disk_fault, start, wait, write_bytes,
 }
-import ./harness { last_days, timetables, utc }
+import ./harness { utc }
+import ./household { Name }
 
 with scenarios
 
-const households = "HOUSEHOLDS=jakarta:jakarta-0123456789abcdef,lagos:lagos-0123456789abcdef,london:london-0123456789abcdef"
+// ## Starting the broker
 
-fn with_broker(scenario: fn()) {
-  scenarios.run(main, settings: ["--listen", "127.0.0.1:8090", households], scenario)
+// Starts the broker with this value of HOUSEHOLDS. The scenario gets a checkpoint from before that.
+fn with_households(value: Str, scenario: fn(scenarios.Checkpoint)) {
+  scenarios.run(main, autostart: false, () => {
+    since = checkpoint()
+    start(["--listen", "127.0.0.1:8090", "HOUSEHOLDS={value}"])
+    scenario(since)
+  })
 }
+
+fn with_broker(scenario: fn()) { with_households(households(everyone), _ => scenario()) }
+
+const everyone: List<Text> = ["jakarta", "lagos", "london"]
+
+fn token_of(name: Str) -> Text { "{name}-0123456789abcdef" }
+
+fn households(names: [Text]) -> Text { names.map(name => "{name}:{token_of(name)}").join(",") }
+
+// How a scene opens: the time, the lines that households have sent by then, and who is still signed
+// in, on a connection that has their name.
+data Opening { at: Text, settings: List<(Name, Text)>, online: List<Text> }
+
+const first_evening = Opening {
+  at: "02-08 17:00",
+  settings: harness.timetables,
+  online: ["jakarta", "london"],
+}
+
+const last_days = Opening {
+  at: "03-08 12:00",
+  settings: harness.last_days,
+  online: ["jakarta", "london"],
+}
+
+// Only London has given any settings.
+const london_alone = Opening {
+  ..last_days,
+  settings: harness.last_days.filter(((name, _)) => name == "london"),
+  online: everyone,
+}
+
+fn with_family(opening: Opening, scenario: fn()) {
+  with_broker(() => {
+    move_clock(time_until(opening.at) - 1m)  // The lines below take a moment.
+    sign_in(everyone)
+    for (name, line) in opening.settings { expect send(name, line) == "OK" }
+
+    for name in everyone {
+      if not opening.online.has(name) { close(name) }
+    }
+
+    set_clock(opening.at)
+    scenario()
+  })
+}
+
+// ## Talking to it
 
 // Sends a line on the named connection, which stays open, and returns what arrives.
 fn send(connection: Str, line: Str) -> Text {
   write_bytes(connection, "{line}\n", 5s).bytes().utf8_lossy().trim_end()
 }
 
-fn receive(connection: Str) -> Text {
-  write_bytes(connection, "", 5s).bytes().utf8_lossy().trim_end()
+// Returns what arrives next, or nothing if the connection is silent for all of `patience`.
+fn receive(connection: Str, patience: Duration = 5s) -> Text {
+  write_bytes(connection, "", patience).bytes().utf8_lossy().trim_end()
+}
+
+// Returns what arrives next, and expects that to be within a second after this time.
+fn receive_at(connection: Str, at: Str) -> Text {
+  received = receive(connection, 5m)
+  expect 0 <= checkpoint().at - utc(at).ms() < 1000
+  received
 }
 
 // Returns the last word of each message in what a connection was sent.
@@ -30,9 +92,29 @@ fn last_words(received: Str) -> List<Text> {
   messages.map(line => copy (line.words().last() else ""))
 }
 
-fn set_clock(to: Str) { move_clock(utc(to) - Moment.from_ms(checkpoint().at)) }
+fn hello(name: Str, seen: Str = "0") -> Text { "HELLO {token_of(name)} {seen}" }
 
-fn hello(name: Str, seen: Str = "0") -> Text { "HELLO {name}-0123456789abcdef {seen}" }
+// Signs each household in, on a connection that has its name.
+fn sign_in(names: [Text]) {
+  for name in names { _ = send(name, hello(name)) }
+}
+
+// Sends each line on its connection, in under `spread_ms`, and returns what arrives on each. The
+// test runs many times, to try them in different orders.
+fn send_at_once(requests: [(Str, Str)], spread_ms: Int) -> List<Text> {
+  simulate(only: [], () => tasks.map(requests, ((connection, line)) => {
+    wait(1ms * Sim.below(spread_ms))
+    send(connection, line)
+  }))
+}
+
+// ## The clock
+
+fn time_until(at: Str) -> Duration { utc(at) - Moment.from_ms(checkpoint().at) }
+
+fn set_clock(to: Str) { move_clock(time_until(to)) }
+
+// ## Scenes
 
 test "a household signs in by its token, and gives its start date" {
   with_broker(() => {
@@ -54,7 +136,7 @@ test "a stranger is turned away, and their later lines aren't run" {
 test "a line that isn't a command, or is too long, closes the connection" {
   (line, answer) = each((copy "EAT", "ERR unknown"), ("x".repeat(8_193), "ERR long"))
   with_broker(() => {
-    _ = send("london", hello("london"))
+    sign_in(["london"])
     reply = write_bytes("london", "{line}\n", 1s)
     expect reply.bytes().starts_with(answer) and reply.is_closed()
   })
@@ -62,7 +144,7 @@ test "a line that isn't a command, or is too long, closes the connection" {
 
 test "binary junk closes the connection too, so the lines after it aren't run" {
   with_broker(() => {
-    _ = send("london", hello("london"))
+    sign_in(["london"])
     junk: [u8] = [0xff, 0xfe]
     reply = write_bytes("london", concat([junk, "\nHOLD on\n"]), 1s)
     expect reply.bytes().utf8_lossy() == "ERR unknown that isn't a command\n" and reply.is_closed()
@@ -71,7 +153,7 @@ test "binary junk closes the connection too, so the lines after it aren't run" {
 
 test "a shutdown doesn't wait for an idle reader" {
   with_broker(() => {
-    _ = send("london", hello("london"))
+    sign_in(["london"])
     since = checkpoint()
     send_sigterm()
     expect since.exit_codes() == [0]
@@ -87,7 +169,7 @@ test "a timetable survives a power failure, and is only its own household's" {
 
     power_loss()
     start([])
-    for name in ["london", "jakarta"] { _ = send(name, hello(name)) }
+    sign_in(["london", "jakarta"])
     expect send("london", "TIMETABLE").starts_with("DAY 1 2027-02-08 05:00 05:40 17:03 +00:00\n")
     expect send("jakarta", "TIMETABLE") == "OK hold off"
   })
@@ -95,7 +177,7 @@ test "a timetable survives a power failure, and is only its own household's" {
 
 test "an ordinary post goes at once to every connection, and only once" {
   with_broker(() => {
-    for name in ["london", "jakarta"] { _ = send(name, hello(name)) }
+    sign_in(["london", "jakarta"])
     _ = send("tablet", hello("jakarta"))
     set_clock("02-08 09:00")
 
@@ -110,7 +192,7 @@ test "an ordinary post goes at once to every connection, and only once" {
 
 test "a reader who reconnects goes on from the last message that they saw" {
   with_broker(() => {
-    for name in ["london", "jakarta"] { _ = send(name, hello(name)) }
+    sign_in(["london", "jakarta"])
     _ = send("london", "POST now chat one")
     expect last_words(receive("jakarta")) == ["one"]
     close("jakarta")
@@ -124,7 +206,7 @@ test "a reader who reconnects goes on from the last message that they saw" {
 
 test "a post that can't be saved is sent to nobody" {
   with_broker(() => {
-    for name in ["london", "jakarta"] { _ = send(name, hello(name)) }
+    sign_in(["london", "jakarta"])
     set_disk_fault(:full)
     expect send("london", "POST now chat lost").starts_with("ERR unsaved")
     expect receive("jakarta") == ""
@@ -147,27 +229,17 @@ test "clients that sign in and post at the same time each get every post once, i
   })
 }
 
-fn connect_with_timetables() {
-  for name in ["london", "jakarta"] { _ = send(name, hello(name)) }
-  for (name, line) in timetables { expect send(name, line) == "OK" }
-}
-
 test "a silent reader is sent a greeting at their own sunset" {
-  with_broker(() => {
-    connect_with_timetables()
-    set_clock("02-08 17:00")
+  with_family(first_evening, () => {
     _ = send("jakarta", "POST sunset chat iftar")
 
-    expect last_words(write_bytes("london", "", 5m).bytes().utf8_lossy()) == ["iftar"]
-    expect 0 <= checkpoint().at - utc("02-08 17:03").ms() < 1000
+    expect last_words(receive_at("london", "02-08 17:03")) == ["iftar"]
     expect receive("jakarta") == ""
   })
 }
 
 test "a sender hears of every household's copy, by the clock and timetables as they are now" {
-  with_broker(() => {
-    connect_with_timetables()
-    set_clock("02-08 17:00")
+  with_family(first_evening, () => {
     _ = send("jakarta", "POST sunset chat iftar")
     _ = send("jakarta", "DROP 2027-02-09")
     expect send("jakarta", "WHEN 1").lines() == [
@@ -181,9 +253,7 @@ test "a sender hears of every household's copy, by the clock and timetables as t
 
 // This runs many times, with a crash, a power loss or a disk fault at each write in turn.
 test "whatever fails at sunset, a reader gets the post and then its reply, once each" {
-  with_broker(() => {
-    connect_with_timetables()
-    set_clock("02-08 17:00")
+  with_family(first_evening, () => {
     _ = send("london", "HOLD on")
     _ = send("jakarta", "POST now food kolak")
     _ = send("jakarta", "REPLY 1 now chat yum")
@@ -231,9 +301,7 @@ test "a reader who signs in while a post is being saved gets it once it's on dis
 }
 
 test "a clock that's set back doesn't bring a sunset's greeting twice" {
-  with_broker(() => {
-    connect_with_timetables()
-    set_clock("02-08 17:00")
+  with_family(first_evening, () => {
     _ = send("jakarta", "POST sunset chat iftar")
     set_clock("02-08 17:04")
     expect last_words(receive("london")) == ["iftar"]
@@ -245,9 +313,7 @@ test "a clock that's set back doesn't bring a sunset's greeting twice" {
 }
 
 test "a message says what it answers, and which moment it was addressed to" {
-  with_broker(() => {
-    connect_with_timetables()
-    set_clock("02-08 17:00")
+  with_family(first_evening, () => {
     _ = send("jakarta", "POST sunset food iftar\nREPLY 1 suhoor:1 chat wake up")
     set_clock("02-08 17:03")
     expect receive("london").lines() == [
@@ -259,7 +325,7 @@ test "a message says what it answers, and which moment it was addressed to" {
 
 test "a post that's released partway through a reader's line doesn't damage that line" {
   with_broker(() => {
-    for name in ["london", "jakarta"] { _ = send(name, hello(name)) }
+    sign_in(["london", "jakarta"])
     _ = write_bytes("london", "POST now chat sal", 1s)
     _ = send("jakarta", "POST now chat first")
     expect last_words(send("london", "am")) == ["first", "salam"]
@@ -267,32 +333,27 @@ test "a post that's released partway through a reader's line doesn't damage that
 }
 
 test "a sunset, a reply and the end of a hold all at once still bring each post once, in order" {
-  with_broker(() => {
-    connect_with_timetables()
+  with_family(first_evening, () => {
     _ = send("tablet", hello("london"))
     set_clock("02-08 17:02")
     _ = send("london", "HOLD on")
     _ = send("jakarta", "POST now food kolak")
-    wait(utc("02-08 17:03") - Moment.from_ms(checkpoint().at) - 1ms)
+    wait(time_until("02-08 17:03") - 1ms)
 
     requests = [("tablet", "HOLD off"), ("jakarta", "REPLY 1 now chat yum")]
-    _ = simulate(only: [], () => tasks.map(requests, ((name, line)) => {
-      wait(1ms * Sim.below(3))
-      send(name, line)
-    }))
+    _ = send_at_once(requests, spread_ms: 3)
 
     expect last_words(receive("london")) == ["kolak", "yum"]
   })
 }
 
 test "food and its thread wait for this year's start date, across a restart, and then for sunset" {
-  with_broker(() => {
-    for name in ["london", "jakarta"] { _ = send(name, hello(name)) }
-    for line in ["START 2026-02-18 30", "DAY 2027-02-08 05:00 05:40 17:03 +00:00", "HOLD on"] {
-      expect send("london", line) == "OK"
-    }
-
-    set_clock("02-08 12:00")
+  settings: List<(Name, Text)> = [
+    ("london", "START 2026-02-18 30"),
+    ("london", "DAY 2027-02-08 05:00 05:40 17:03 +00:00"),
+    ("london", "HOLD on"),
+  ]
+  with_family(Opening { at: "02-08 12:00", settings, online: ["jakarta", "london"] }, () => {
     expect send("jakarta", "POST now food Biryani tonight").lines()[..4] == [
       "COPY 1 jakarta released 2027-02-08T12:00:00Z",
       "COPY 1 lagos released 2027-02-08T12:00:00Z",
@@ -322,19 +383,15 @@ test "food and its thread wait for this year's start date, across a restart, and
     }
 
     set_clock("02-08 17:02")
-    messages = write_bytes("reader", "", 5m).bytes().utf8_lossy().lines()
+    messages = receive_at("reader", "02-08 17:03").lines()
     expect messages.map(line => copy line.first_bytes(8)) == ["MSG 2 1 ", "MSG 3 2 ", "MSG 4 4 "]
-    expect 0 <= checkpoint().at - utc("02-08 17:03").ms() < 1000
   })
 }
 
 // ## Eid
 
-fn connect_with_eid_greetings() {
-  for name in ["london", "jakarta"] { _ = send(name, hello(name)) }
-  for (name, line) in last_days { expect send(name, line) == "OK" }
-
-  set_clock("03-08 12:00")
+// Jakarta posts these at noon, and the scene goes on that evening.
+fn post_eid_greetings() {
   for line in [
     "POST eid chat Eid Mubarak",
     "REPLY 1 now chat Call at nine",
@@ -347,8 +404,8 @@ fn connect_with_eid_greetings() {
 }
 
 test "an Eid survives a restart, and brings its greetings at its time, and only once" {
-  with_broker(() => {
-    connect_with_eid_greetings()
+  with_family(last_days, () => {
+    post_eid_greetings()
     expect send("london", "EID 2027-03-09 07:30 +00:00")
       == "OK\nMSG 1 3 jakarta 2027-03-08T12:00:00Z - sunset:last chat Nearly there"
 
@@ -368,11 +425,10 @@ test "an Eid survives a restart, and brings its greetings at its time, and only 
     }
 
     set_clock("03-09 07:29")
-    expect write_bytes("reader", "", 5m).bytes().utf8_lossy().lines() == [
+    expect receive_at("reader", "03-09 07:30").lines() == [
       "MSG 2 1 jakarta 2027-03-08T12:00:00Z - eid chat Eid Mubarak",
       "MSG 3 2 jakarta 2027-03-08T12:00:00Z re:1 now chat Call at nine",
     ]
-    expect 0 <= checkpoint().at - utc("03-09 07:30").ms() < 1000
 
     expect send("reader", "EID 2027-03-10 07:30 +00:00") == "OK"
     set_clock("03-10 07:30")
@@ -381,8 +437,8 @@ test "an Eid survives a restart, and brings its greetings at its time, and only 
 }
 
 test "whatever fails, an Eid is saved with its month's length and what that releases, or not at all" {
-  with_broker(() => {
-    connect_with_eid_greetings()
+  with_family(last_days, () => {
+    post_eid_greetings()
     reply = simulate(() => send("london", "EID 2027-03-09 07:30 +00:00"))
 
     power_loss()
@@ -398,8 +454,8 @@ test "whatever fails, an Eid is saved with its month's length and what that rele
 }
 
 test "an Eid, a start date and a reply all at once bring each post once, in order" {
-  with_broker(() => {
-    connect_with_eid_greetings()
+  with_family(last_days, () => {
+    post_eid_greetings()
     for device in ["tablet", "phone"] { _ = send(device, hello("london")) }
     set_clock("03-09 09:00")
 
@@ -408,10 +464,7 @@ test "an Eid, a start date and a reply all at once bring each post once, in orde
       ("phone", "START 2027-02-08 29"),
       ("jakarta", "REPLY 2 eid chat Or ten"),
     ]
-    _ = simulate(only: [], () => tasks.map(requests, ((name, line)) => {
-      wait(1ms * Sim.below(3))
-      send(name, line)
-    }))
+    _ = send_at_once(requests, spread_ms: 3)
 
     // The last sunset's greeting goes ahead if the start date is the first to shorten the month.
     expect last_words(receive("london")).join(" ") is "Mubarak nine there ten"
@@ -420,23 +473,11 @@ test "an Eid, a start date and a reply all at once bring each post once, in orde
   })
 }
 
-// Everyone signs in, and only London gives any settings.
-fn connect_with_london_alone() {
-  set_clock("03-08 11:59")
-  for name in ["jakarta", "lagos", "london"] { _ = send(name, hello(name)) }
-  for (name, line) in last_days {
-    if name == "london" { expect send(name, line) == "OK" }
-  }
-
-  set_clock("03-08 12:00")
-}
-
 const eid_refusal =
   "ERR eid that length disagrees with your Eid, so change your Eid or forget it with EID none first"
 
 test "repeating an old START is refused, and the Eid still comes" {
-  with_broker(() => {
-    connect_with_london_alone()
+  with_family(london_alone, () => {
     expect send("london", "EID 2027-03-09 07:30 +00:00") == "OK"
     expect send("jakarta", "POST eid chat Eid Mubarak")
       .contains("COPY 1 london due 2027-03-09T07:30:00Z")
@@ -447,8 +488,7 @@ test "repeating an old START is refused, and the Eid still comes" {
     expect send("london", "START 2027-02-08 29") == "OK"
 
     set_clock("03-09 07:29")
-    expect last_words(write_bytes("london", "", 5m).bytes().utf8_lossy()) == ["Mubarak"]
-    expect 0 <= checkpoint().at - utc("03-09 07:30").ms() < 1000
+    expect last_words(receive_at("london", "03-09 07:30")) == ["Mubarak"]
 
     set_clock("03-09 12:00")
     expect send("jakarta", "POST now food Sweets")
@@ -457,8 +497,7 @@ test "repeating an old START is refused, and the Eid still comes" {
 }
 
 test "a month's length can be changed once the Eid is forgotten, and its start date at any time" {
-  with_broker(() => {
-    connect_with_london_alone()
+  with_family(london_alone, () => {
     expect send("london", "EID 2027-03-10 07:30 +00:00") == "OK"
     expect send("london", "START 2027-02-08 29") == eid_refusal
     for line in [
@@ -476,22 +515,14 @@ test "a month's length can be changed once the Eid is forgotten, and its start d
 
 // ## Withdrawing
 
-// Jakarta stays signed in, and London doesn't.
-fn post_in_last_days(line: Str) {
-  for name in ["london", "jakarta"] { _ = send(name, hello(name)) }
-  for (name, setting) in last_days { expect send(name, setting) == "OK" }
-
-  close("london")
-  set_clock("03-08 12:00")
-  _ = send("jakarta", line)
-}
+const london_away = Opening { ..last_days, online: ["jakarta"] }
 
 const all_withdrawn =
   "COPY 1 jakarta withdrawn\nCOPY 1 lagos withdrawn\nCOPY 1 london withdrawn\nOK 1"
 
 test "a withdrawal survives a restart, and the post's id isn't used again" {
-  with_broker(() => {
-    post_in_last_days("POST sunset:last chat Wrong name")
+  with_family(london_away, () => {
+    _ = send("jakarta", "POST sunset:last chat Wrong name")
     expect send("jakarta", "WITHDRAW 1") == all_withdrawn
 
     power_loss()
@@ -508,8 +539,8 @@ test "a withdrawal survives a restart, and the post's id isn't used again" {
 }
 
 test "a released copy stays, though its reader hasn't connected to fetch it" {
-  with_broker(() => {
-    post_in_last_days("POST sunset:30 chat Last one")
+  with_family(london_away, () => {
+    _ = send("jakarta", "POST sunset:30 chat Last one")
     set_clock("03-09 17:55")
     wait(5m)
     expect send("jakarta", "WITHDRAW 1").lines() == [
@@ -524,8 +555,8 @@ test "a released copy stays, though its reader hasn't connected to fetch it" {
 }
 
 test "a refused withdrawal leaves the connection open" {
-  with_broker(() => {
-    post_in_last_days("POST sunset:last chat Nearly there")
+  with_family(london_away, () => {
+    _ = send("jakarta", "POST sunset:last chat Nearly there")
     expect send("jakarta", "WITHDRAW 2").starts_with("ERR sender")
     for line in ["WITHDRAW", "WITHDRAW one", "WITHDRAW 1 london"] {
       expect send("jakarta", line).starts_with("ERR usage")
@@ -536,8 +567,8 @@ test "a refused withdrawal leaves the connection open" {
 }
 
 test "whatever fails, a post and its reply are withdrawn together or not at all, and as was told" {
-  with_broker(() => {
-    post_in_last_days("POST sunset:last chat Dinner\nREPLY 1 now chat Here")
+  with_family(london_away, () => {
+    _ = send("jakarta", "POST sunset:last chat Dinner\nREPLY 1 now chat Here")
     reply = simulate(() => send("jakarta", "WITHDRAW 1"))
 
     power_loss()
@@ -553,8 +584,8 @@ test "whatever fails, a post and its reply are withdrawn together or not at all,
 
 test "a withdrawal that's only partly saved isn't said to have changed nothing" {
   set_time_limit(120s)
-  with_broker(() => {
-    post_in_last_days("POST sunset:last chat Dinner")
+  with_family(london_away, () => {
+    _ = send("jakarta", "POST sunset:last chat Dinner")
     for _ in 0..340 { _ = write_bytes("jakarta", "REPLY 1 now chat More\n", 10ms) }
 
     set_disk_fault(:slow(700ms))
@@ -568,8 +599,8 @@ test "a withdrawal that's only partly saved isn't said to have changed nothing" 
 }
 
 test "nobody hears of a withdrawal that's still being saved, even by sending it again" {
-  with_broker(() => {
-    post_in_last_days("POST sunset:last chat Wrong name")
+  with_family(london_away, () => {
+    _ = send("jakarta", "POST sunset:last chat Wrong name")
     _ = send("tablet", hello("jakarta"))
     set_disk_fault(:slow(700ms))
     _ = write_bytes("jakarta", "WITHDRAW 1\n", 100ms)
@@ -580,24 +611,21 @@ test "nobody hears of a withdrawal that's still being saved, even by sending it 
 }
 
 test "a withdrawal, a sunset, a reply and the end of a hold all at once leave the sender told right" {
-  with_broker(() => {
-    post_in_last_days("POST now food Dinner")
+  with_family(london_away, () => {
+    _ = send("jakarta", "POST now food Dinner")
     for (device, name) in [("reader", "london"), ("tablet", "london"), ("lagos", "lagos")] {
       _ = send(device, hello(name))
     }
 
     set_clock("03-08 17:52")
-    wait(utc("03-08 17:53") - Moment.from_ms(checkpoint().at) - 2ms)
+    wait(time_until("03-08 17:53") - 2ms)
 
     requests = [
       ("jakarta", "WITHDRAW 1"),
       ("tablet", "HOLD off"),
       ("lagos", "REPLY 1 now chat Coming"),
     ]
-    replies = simulate(only: [], () => tasks.map(requests, ((name, line)) => {
-      wait(1ms * Sim.below(4))
-      send(name, line)
-    }))
+    replies = send_at_once(requests, spread_ms: 4)
 
     is_withdrawn = replies[0].contains("COPY 1 london withdrawn")
     expect replies[2].contains("COPY 2 london") == not is_withdrawn
@@ -609,8 +637,7 @@ const withdrawn_refusal =
   "ERR withdrawn that post's writer has no copy of it, or nobody has, so use POST instead"
 
 test "an answer that its household would never get is refused, and can be posted instead" {
-  with_broker(() => {
-    connect_with_london_alone()
+  with_family(london_alone, () => {
     _ = send("london", "POST now food Come to dinner")
     expect send("london", "WITHDRAW 1").lines() == [
       "COPY 1 jakarta released 2027-03-08T12:00:00Z",
@@ -635,8 +662,7 @@ test "an answer that its household would never get is refused, and can be posted
 }
 
 test "a reply that would go to nobody is refused, and uses no id" {
-  with_broker(() => {
-    connect_with_london_alone()
+  with_family(london_alone, () => {
     _ = send("jakarta", "POST eid chat a")
     expect send("jakarta", "WITHDRAW 1") == all_withdrawn
     expect send("jakarta", "REPLY 1 now chat b") == withdrawn_refusal
@@ -650,10 +676,10 @@ test "a reader gets all or none of a long thread, whatever arrives while it's be
   set_time_limit(120s)
   (name, line) =
     each(("london", "REPLY 1 now chat Ameen"), ("jakarta", "HOLD off"), ("other8", "HOLD off"))
-  family = ["jakarta", "lagos", "london"].map(own => copy own) + List.filled_by(9, n => "other{n}")
-  with_households(family.map(own => "{own}:{own}-0123456789abcdef").join(","), _ => {
+  family = everyone + List.filled_by(9, n => "other{n}")
+  with_households(households(family), _ => {
+    sign_in(family)
     for own in family {
-      _ = send(own, hello(own))
       if own != "london" { expect send(own, "HOLD on") == "OK" }
     }
 
@@ -687,8 +713,7 @@ test "a reader gets all or none of a long thread, whatever arrives while it's be
 
 test "food that a fast clock held comes once the clock is put right, and only once" {
   is_stopped = each(false, true)
-  with_broker(() => {
-    connect_with_london_alone()
+  with_family(london_alone, () => {
     close("london")
     set_clock("03-09 06:00")
     expect send("jakarta", "POST now food Biryani")
@@ -699,7 +724,7 @@ test "food that a fast clock held comes once the clock is put right, and only on
     if is_stopped { start([]) }
 
     first = send("reader", hello("london"))
-    later = write_bytes("reader", "", 50s).bytes().utf8_lossy()
+    later = receive("reader", 50s)
     expect "{first}\n{later}".trim_end().lines()
       == ["OK london 0", "MSG 1 1 jakarta 2027-03-09T06:00:00Z - now food Biryani"]
 
@@ -709,8 +734,7 @@ test "food that a fast clock held comes once the clock is put right, and only on
 }
 
 test "food still comes at sunset after the clock was a year fast for five seconds" {
-  with_broker(() => {
-    connect_with_london_alone()
+  with_family(london_alone, () => {
     due = "COPY 1 london due 2027-03-08T17:53:00Z"
     expect send("jakarta", "POST now food Biryani").contains(due)
 
@@ -722,14 +746,12 @@ test "food still comes at sunset after the clock was a year fast for five second
     expect receive("london") == ""
 
     set_clock("03-08 17:52")
-    expect last_words(write_bytes("london", "", 5m).bytes().utf8_lossy()) == ["Biryani"]
-    expect 0 <= checkpoint().at - utc("03-08 17:53").ms() < 1000
+    expect last_words(receive_at("london", "03-08 17:53")) == ["Biryani"]
   })
 }
 
 test "a clock that's wrong for a moment is noticed too, even if the disk is full for a while" {
-  with_broker(() => {
-    connect_with_london_alone()
+  with_family(london_alone, () => {
     move_clock(24h * 366)
     expect send("jakarta", "POST now food Biryani").contains("COPY 1 london waiting start")
     if each(false, true) { set_disk_fault(:full) }
@@ -743,8 +765,7 @@ test "a clock that's wrong for a moment is noticed too, even if the disk is full
 }
 
 test "whatever fails as a fast clock is put right, held food and its reply come once each" {
-  with_broker(() => {
-    connect_with_london_alone()
+  with_family(london_alone, () => {
     set_clock("03-09 06:00")
     _ = send("jakarta", "POST now food Biryani\nREPLY 1 now chat yum")
     simulate(() => {
@@ -760,15 +781,6 @@ test "whatever fails as a fast clock is put right, held food and its reply come 
 }
 
 // ## Tokens
-
-// Starts the broker with this value of HOUSEHOLDS. The scenario gets a checkpoint from before that.
-fn with_households(value: Str, scenario: fn(scenarios.Checkpoint)) {
-  scenarios.run(main, autostart: false, () => {
-    since = checkpoint()
-    start(["--listen", "127.0.0.1:8090", "HOUSEHOLDS={value}"])
-    scenario(since)
-  })
-}
 
 // Expects the broker not to start, and returns what it says.
 fn refusal_of(value: Str) -> Text {
