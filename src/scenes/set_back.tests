@@ -18,6 +18,22 @@ test "a clock that's set back doesn't bring a sunset's greeting twice" {
   })
 }
 
+test "a step back of under a minute is waited out" {
+  with_family(london_alone, () => {
+    move_clock(50s)
+    _ = send("jakarta", "POST now chat One")
+    set_clock("03-08 12:00")
+    _ = send("jakarta", "POST now chat Two")
+    wait(1m)
+    _ = send("jakarta", "POST now chat Three")
+    expect receive("london").lines() == [
+      "MSG 1 1 jakarta 2027-03-08T12:00:50Z - now chat One",
+      "MSG 2 2 jakarta 2027-03-08T12:00:50Z - now chat Two",
+      "MSG 3 3 jakarta 2027-03-08T12:01:00Z - now chat Three",
+    ]
+  })
+}
+
 test "food that a fast clock held comes once the clock is put right, and only once" {
   is_stopped = each(false, true)
   with_family(london_alone, () => {

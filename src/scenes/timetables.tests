@@ -1,9 +1,9 @@
 // Greetings and food that wait for a moment in their reader's timetable.
-import server/scenarios { power_loss, send_sigterm, start, wait }
+import server/scenarios { close, move_clock, power_loss, send_sigterm, start, wait }
 import ../household { Name }
 import ../main {
-  Opening, first_evening, hello, last_words, receive, receive_at, send, send_at_once, set_clock,
-  sign_in, time_until, with_broker, with_family,
+  Opening, first_evening, hello, last_words, london_alone, receive, receive_at, send, send_at_once,
+  set_clock, sign_in, time_until, with_broker, with_family,
 }
 
 with scenarios
@@ -57,7 +57,39 @@ test "a message says what it answers, and which moment it was addressed to" {
   })
 }
 
+test "a greeting whose day is never given comes in the next year that has one" {
+  with_family(london_alone, () => {
+    expect send("jakarta", "POST sunset:27 chat Qadr")
+      .contains("COPY 1 london waiting day:2027-03-06")
+
+    move_clock(24h * 318)  // It's 2028-01-20.
+    expect send("london", "START 2028-01-28 30") == "OK"
+    expect send("jakarta", "WHEN 1").contains("COPY 1 london waiting day:2028-02-23")
+    expect send("london", "DAY 2028-02-23 04:35 05:10 17:30 +00:00") == "OK"
+    expect send("jakarta", "WHEN 1").contains("COPY 1 london due 2028-02-23T17:30:00Z")
+  })
+}
+
 // ## Food
+
+test "food that was released while its reader was offline is sent when they sign in, even in a fast" {
+  with_family(london_alone, () => {
+    close("london")
+    _ = send("jakarta", "POST now food Biryani")
+    set_clock("03-08 17:52")
+    wait(2m)
+
+    set_clock("03-09 12:00")
+    expect send("jakarta", "POST now food Samosas")
+      .contains("COPY 2 london due 2027-03-09T17:55:00Z")
+    expect send("london", hello("london"))
+      == "OK london 0\nMSG 1 1 jakarta 2027-03-08T12:00:00Z - now food Biryani"
+
+    set_clock("03-09 17:54")
+    expect receive_at("london", "03-09 17:55")
+      == "MSG 2 2 jakarta 2027-03-09T12:00:00Z - now food Samosas"
+  })
+}
 
 test "food and its thread wait for this year's start date, across a restart, and then for sunset" {
   settings: List<(Name, Text)> = [

@@ -1,7 +1,9 @@
 // Who can sign in, and which tokens the broker starts with.
 import json
-import server/scenarios { write_bytes }
-import ../main { hello, send, with_broker, with_households }
+import server/scenarios { start, write_bytes }
+import ../main {
+  everyone, hello, households, london_alone, send, with_broker, with_family, with_households,
+}
 
 with scenarios
 
@@ -30,6 +32,26 @@ test "a stranger is turned away, and their later lines aren't run" {
     reply = write_bytes("stranger", "{first}\n{hello("london")}\n", 1s)
     expect reply.bytes() == "ERR denied begin with HELLO and your household's token\n"
     expect reply.is_closed()
+  })
+}
+
+test "a name that's respelt is a new household, and the old one keeps its held copies" {
+  with_family(london_alone, () => {
+    _ = send("jakarta", "POST now food Biryani")
+
+    start(["HOUSEHOLDS={households(everyone).replace("london:", "London:")}"])
+    expect send("respelt", hello("london")) == "OK London 0"
+    expect send("respelt", "TIMETABLE") == "OK hold off"
+    _ = send("sender", hello("jakarta"))
+    expect send("sender", "WHEN 1").lines() == [
+      "COPY 1 jakarta released 2027-03-08T12:00:00Z",
+      "COPY 1 lagos released 2027-03-08T12:00:00Z",
+      "OK 1",
+    ]
+
+    start(["HOUSEHOLDS={households(everyone)}"])
+    _ = send("again", hello("jakarta"))
+    expect send("again", "WHEN 1").contains("COPY 1 london due 2027-03-08T17:53:00Z")
   })
 }
 

@@ -61,6 +61,24 @@ test "a refused withdrawal leaves the connection open" {
   })
 }
 
+test "a thread that two households wrote is withdrawn from its newest reply back" {
+  with_family(london_alone, () => {
+    _ = send("jakarta", "POST now food Dinner")
+    _ = send("lagos", "REPLY 1 now chat Yes")
+    _ = send("jakarta", "REPLY 2 now chat Great")
+    for (name, id) in [("jakarta", 1), ("lagos", 2)] {
+      expect send(name, "WITHDRAW {id}").contains("COPY {id} london due 2027-03-08T17:53:00Z")
+    }
+
+    for (name, id) in [("jakarta", 3), ("lagos", 2), ("jakarta", 1)] {
+      expect send(name, "WITHDRAW {id}").contains("COPY {id} london withdrawn")
+    }
+
+    set_clock("03-08 17:52")
+    expect receive("london", 2m) == ""
+  })
+}
+
 // ## Answering a withdrawn post
 
 test "an answer that its household would never get is refused, and can be posted instead" {
@@ -85,6 +103,28 @@ test "an answer that its household would never get is refused, and can be posted
     ]
     expect last_words(receive("lagos")) == ["off"]
     expect send("lagos", "REPLY 3 now chat Next time") == withdrawn_refusal
+  })
+}
+
+test "such an answer is refused even once that household has left the family" {
+  with_family(london_alone, () => {
+    _ = send("london", "POST now food Dinner")
+    expect send("london", "WITHDRAW 1").lines() == [
+      "COPY 1 jakarta released 2027-03-08T12:00:00Z",
+      "COPY 1 lagos released 2027-03-08T12:00:00Z",
+      "COPY 1 london withdrawn",
+      "OK 1",
+    ]
+
+    start(["HOUSEHOLDS={households(["jakarta", "lagos"])}"])
+    set_clock("03-08 12:00")
+    _ = send("again", hello("lagos"))
+    expect send("again", "REPLY 1 now chat Coming") == withdrawn_refusal
+    expect send("again", "POST now chat Coming").lines()[..3] == [
+      "COPY 2 jakarta released 2027-03-08T12:00:00Z",
+      "COPY 2 lagos released 2027-03-08T12:00:00Z",
+      "OK 2",
+    ]
   })
 }
 
