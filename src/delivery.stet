@@ -157,16 +157,9 @@ pub fn settle(edit state: State, reader: Name, now: Moment, batch_size: Int = ma
       return state.ring_by(reader, now + 1ms)  // An alarm that has rung needs a new time.
     }
 
-    forget_future_wait(edit state, (reader, id), now)
+    state.forget_future_wait((reader, id), now)
     prove state.follows_from(old state, now)
     if offer(edit state, reader, schedule, id, now) is some(due) { state.ring_by(reader, due) }
-  }
-}
-
-// A wait can only have begun after now if the clock has been set back.
-fn forget_future_wait(edit state: State, key: CopyKey, now: Moment) {
-  if state.held.get(key)?.since is some(since) and since > now {
-    state.held.put(key, Held { since: none })
   }
 }
 

@@ -72,7 +72,7 @@ pub fn Broker.change(edit self, caller: Name, command: protocol.Command) -> Text
 // Lets time pass. As main does, it notices a clock that's set back, and rings each alarm at its
 // time.
 pub fn Broker.run_until(edit self, end: Moment) {
-  if @state.may_be_ahead_of(@now) { @commit(copy @state) }
+  if @state.clock_may_have_gone_back(@now) { @commit(copy @state) }
   while @state.alarms.all().to_list().min_by(((_, alarm)) => alarm.at) is some((reader, alarm)) {
     if alarm.at > end { break }
     @now = max(@now, alarm.at)

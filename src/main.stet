@@ -8,12 +8,11 @@ import system
 import tasks
 import server/jobs
 import server/listener
-import server/rules
 import server/saved_state
 import ./credentials
 import ./delivery
 import ./queries
-import ./state { database }
+import ./state { database, watch_clock }
 import ./talk
 import ./wording
 
@@ -35,16 +34,6 @@ fn ring_alarms() {
     state => state.alarms.times(it => it.rings),
     (state, tx, reader) => delivery.settle(edit state, reader, tx.now),
   )
-}
-
-// Any change notices a clock that has been set back, so this makes an empty one if nobody else has.
-fn watch_clock() {
-  while tasks.sleep(1s) is :woke {
-    if not database.state().may_be_ahead_of(Clock.now()) { continue }
-    database.change(rules.no_caller(), (_, _) => {}) catch failure {
-      Log.line("can't follow the clock: {failure}")
-    }
-  }
 }
 
 fn serve(address: net.Address, family: talk.Family) {

@@ -1,7 +1,9 @@
 // The stored data, and the rules that every change to it has to follow.
-part timeliness, validity
+part clock, timeliness, validity
 
+import tasks
 import time
+import server/rules
 import server/saved_state
 import server/store
 import ./household { Household, Name }
@@ -55,7 +57,7 @@ pub type State {
   pub withdrawn: store.Table<CopyKey, Withdrawal> = store.Table(),
   pub alarms: store.Table<Name, Alarm, store.InMemory, AlarmIndexes> = store.Table(),
 
-  // What the clock said at the latest change. Data that an older broker saved doesn't have it.
+  // What the clock said at the latest change, unless an older broker made it. See clock.stet.
   pub changed_at: Moment? = none,
 }
 
@@ -136,30 +138,6 @@ pub State is saved_state.Stored {
       proved require if before.is_valid() { after.keeps_to_schedule(before, tx.now) }
     }
   }
-}
-
-// Whether held copies may have been judged at a time that's still to come.
-pub fn State.may_be_ahead_of(self, now: Moment) -> Bool {
-  latest = @changed_at else return true
-  now < latest
-}
-
-// Ends every change. If the clock has been set back, alarms may be late and waits may be wrong, so
-// each reader's alarm rings at once, to have their copies judged again.
-pub fn State.follow_clock(edit self, now: Moment) {
-  claim identical(self, State { ..old self, alarms: @alarms, changed_at: now })
-  claim if (old self).may_be_ahead_of(now) or (old self).has_alarms(now) { @has_alarms(now) }
-
-  if @may_be_ahead_of(now) {
-    keys = @held.all().keys()
-    for done, (reader, _) in keys {
-      invariant every key in keys[..done] { @alarms.row(key.0) is some(alarm) and alarm.at <= now }
-
-      @ring_by(reader, now)
-    }
-  }
-
-  @changed_at = now
 }
 
 pub fn State.ring_by(edit self, reader: Name, at: Moment) {

@@ -24,11 +24,6 @@ pub spec fn State.blocker(self, key: CopyKey) -> PostId? {
   if @released.row((key.0, parent)) is none { parent } else { none }
 }
 
-// Whether a copy began to wait by a clock that has since been set back to before that.
-pub spec fn State.has_future_wait(self, key: CopyKey, now: Moment) -> Bool {
-  @held.row(key) is some(held) and held.since is some(since) and since > now
-}
-
 // ## Alarms
 
 // If time is all that a copy waits for, its reader's alarm rings by then, or else is ringing now,
