@@ -70,75 +70,63 @@ pub State is saved_state.Stored {
     after.follow_clock(tx.now)
   }
 
+  // A `proved require` has to be here, and not in a helper, to be proved of each change.
   fn rules(before: State, after: State, edit tx: saved_state.Tx) {
-    posts_are_fixed = after.posts.all_old_rows(before.posts, _ => false)
-    kept_posts_are_fixed = tx.keeps_rule("a post is never changed or removed", posts_are_fixed)
-    proved require kept_posts_are_fixed
+    history_is_kept = guard_history(before, after, edit tx)
+    copies_are_right = guard_copies(before, after, edit tx)
 
-    releases_are_final = after.released.all_old_rows(before.released, _ => false)
-    kept_releases_are_final =
-      tx.keeps_rule("a copy is never released again or taken back", releases_are_final)
-    proved require kept_releases_are_final
-
-    withdrawals_are_final = after.withdrawn.all_old_rows(before.withdrawn, _ => false)
-    kept_withdrawals_are_final =
-      tx.keeps_rule("a withdrawal is never undone", withdrawals_are_final)
-    proved require kept_withdrawals_are_final
-
-    none_is_lost = after.held.all_changes(before.held, (key, _, _) => after.has_one_fate(key))
-      and after.released.all_changes(before.released, (key, _, _) => after.has_one_fate(key))
-      and after.withdrawn.all_changes(before.withdrawn, (key, _, _) => after.has_one_fate(key))
-    tx.guard_rule("a copy is just one of held, released and withdrawn", none_is_lost)
-
-    all_are_due =
-      after.released.all_changes(before.released, (key, _, _) => after.is_due(key, tx.now))
-    tx.guard_rule("a copy is only released when its reader's timetable allows", all_are_due)
-
-    replies_follow =
-      after.released.all_changes(before.released, (key, _, _) => after.follows_its_parent(key))
-    tx.guard_rule("a reply comes after the post that it answers", replies_follow)
-
-    // The last three are proved as well, of any data that the broker could have saved.
+    // Only a test that breaks a rule on purpose skips the proofs.
     if not tx.skips_proof {
+      proved require history_is_kept
+
+      // The rest is proved of any data that the broker could have saved.
       proved require if before.is_valid() { after.is_valid() }
-      proved require if before.is_valid() { none_is_lost }
-      proved require if before.is_valid() { all_are_due }
-      proved require if before.is_valid() { replies_follow }
-
-      // A copy that has been withdrawn is never in its reader's inbox.
-      proved require if before.is_valid() {
-        every key: CopyKey {
-          if before.withdrawn.has(key) or after.withdrawn.has(key) {
-            after.withdrawn.has(key) and not after.released.has(key)
-          }
-        }
-      }
-
-      // Whatever releases it, held food only goes to a reader whose start date hasn't lapsed.
-      proved require if before.is_valid() { after.held_food_had_a_start(before, tx.now) }
-
-      // Nobody is wished a happy Eid with a fast still to keep, or sooner than they asked.
-      proved require if before.is_valid() { after.eid_greetings_waited(before, tx.now) }
-
-      // A reply doesn't begin to wait for a missing day until its reader has the post it answers.
+      proved require if before.is_valid() { copies_are_right }
+      proved require if before.is_valid() { after.released_nothing_unwanted(before, tx.now) }
       proved require if before.is_valid() { after.waits_began_in_turn(before, tx.now) }
-
-      // No change leaves a copy that has a due time without an alarm, whatever the clock has done
-      // since the last one.
-      proof if before.changed_at is some(latest) and latest <= tx.now and before.had_alarms() {
-        alarms_stay_set(before, latest, tx.now)
-      }
-
-      proved require after.changed_at == tx.now
-      proved require if before.is_valid() and before.had_alarms() { after.has_alarms(tx.now) }
-      proved require if before.is_valid() and before.has_alarms(tx.now) { after.has_alarms(tx.now) }
-
-      // Nor does one move a time that a sender was told, unless it changes the reader's settings
-      // or withdraws that copy.
       proved require if before.is_valid() { after.keeps_to_schedule(before, tx.now) }
+
+      proof alarms_reach_the_next_change(before, tx.now)
+      proved require after.changed_at == tx.now
+      proved require if before.is_valid() { after.keeps_alarms_of(before, tx.now) }
     }
   }
 }
+
+// ## Rules that are checked as the broker runs
+
+// Each of these two stops a change that breaks one of its rules, and returns whether all were kept.
+fn guard_history(before: State, after: State, edit tx: saved_state.Tx) -> Bool {
+  posts_are_fixed = after.posts.all_old_rows(before.posts, _ => false)
+  tx.guard_rule("a post is never changed or removed", posts_are_fixed)
+
+  releases_are_final = after.released.all_old_rows(before.released, _ => false)
+  tx.guard_rule("a copy is never released again or taken back", releases_are_final)
+
+  withdrawals_are_final = after.withdrawn.all_old_rows(before.withdrawn, _ => false)
+  tx.guard_rule("a withdrawal is never undone", withdrawals_are_final)
+
+  posts_are_fixed and releases_are_final and withdrawals_are_final
+}
+
+fn guard_copies(before: State, after: State, edit tx: saved_state.Tx) -> Bool {
+  none_is_lost = after.held.all_changes(before.held, (key, _, _) => after.has_one_fate(key))
+    and after.released.all_changes(before.released, (key, _, _) => after.has_one_fate(key))
+    and after.withdrawn.all_changes(before.withdrawn, (key, _, _) => after.has_one_fate(key))
+  tx.guard_rule("a copy is just one of held, released and withdrawn", none_is_lost)
+
+  all_are_due =
+    after.released.all_changes(before.released, (key, _, _) => after.is_due(key, tx.now))
+  tx.guard_rule("a copy is only released when its reader's timetable allows", all_are_due)
+
+  replies_follow =
+    after.released.all_changes(before.released, (key, _, _) => after.follows_its_parent(key))
+  tx.guard_rule("a reply comes after the post that it answers", replies_follow)
+
+  none_is_lost and all_are_due and replies_follow
+}
+
+// ## Reading and editing the data
 
 pub fn State.ring_by(edit self, reader: Name, at: Moment) {
   if @alarms.get(reader) is some(alarm) and alarm.at <= at { return }

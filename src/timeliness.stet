@@ -49,6 +49,13 @@ pub spec fn State.had_alarms(self) -> Bool {
   if @changed_at is some(latest) { @has_alarms(latest) }
 }
 
+// Whether a change leaves the alarms right, if they were right before it in either of two senses.
+// `had_alarms` goes by the last change's clock, so it's true all the way from an empty broker, even
+// if the clock has gone back since. `has_alarms` goes by this one's, and needs no such history.
+spec fn State.keeps_alarms_of(self, earlier: State, now: Moment) -> Bool {
+  if earlier.had_alarms() or earlier.has_alarms(now) { @has_alarms(now) }
+}
+
 pub proof fn new_state_has_alarms(now: Moment) {
   claim State {}.has_alarms(now) and State {}.had_alarms()
 }
@@ -60,6 +67,15 @@ pub proof fn alarms_stay_set(state: State, now: Moment, later: Moment) {
 
   // An alarm that has yet to ring is for a time that still stands.
   prove every key: CopyKey { state.has_alarm(key, later) }
+}
+
+// So a change begins with the alarms right, or else `follow_clock` ends it by ringing them.
+proof fn alarms_reach_the_next_change(state: State, now: Moment) {
+  claim if state.had_alarms() { state.has_alarms(now) or state.clock_may_have_gone_back(now) }
+
+  if state.changed_at is some(latest) and latest <= now and state.had_alarms() {
+    alarms_stay_set(state, latest, now)
+  }
 }
 
 // ## The times that senders are told

@@ -47,6 +47,12 @@ pub spec fn State.parent_of(self, id: PostId) -> PostId? { (try @posts.row(id)).
 
 pub proof fn new_state_is_valid() { claim State {}.is_valid() }
 
+spec fn State.keeps_posts_of(self, earlier: State) -> Bool {
+  every id: PostId {
+    if earlier.posts.row(id) is some(post) { @posts.row(id) == post }
+  }
+}
+
 spec fn State.keeps_releases_of(self, earlier: State) -> Bool {
   every key: CopyKey {
     if earlier.released.row(key) is some(release) { @released.row(key) == release }
@@ -72,6 +78,20 @@ pub spec fn State.waits_began_in_turn(self, earlier: State, now: Moment) -> Bool
       }
     }
   }
+}
+
+// Whatever the timetable's code says is due, nobody gets a copy that was withdrawn, held food on a
+// start date that has lapsed, or an Eid greeting before their Eid.
+spec fn State.released_nothing_unwanted(self, earlier: State, now: Moment) -> Bool {
+  withdrawn_stay_out = every key: CopyKey {
+    if earlier.withdrawn.has(key) or @withdrawn.has(key) {
+      @withdrawn.has(key) and not @released.has(key)
+    }
+  }
+
+  withdrawn_stay_out
+    and @held_food_had_a_start(earlier, now)
+    and @eid_greetings_waited(earlier, now)
 }
 
 // Whether each reader who holds food, and has just been sent some, has a start date that's good.
@@ -110,7 +130,8 @@ pub spec fn State.follows_from(self, earlier: State, now: Moment) -> Bool {
     }
   }
 
-  @keeps_releases_of(earlier)
+  @keeps_posts_of(earlier)
+    and @keeps_releases_of(earlier)
     and @keeps_withdrawals_of(earlier)
     and if earlier.is_valid() {
       @is_valid()
