@@ -3,10 +3,12 @@ import json
 import settings
 import server/config
 import ./household { Name }
-import ./talk { Family }
 
 // This leaves room in a line for the rest of a HELLO.
 const max_token_size = 8_000
+
+// `names` has the owner of each token, once.
+pub data Family { tokens: config.Tokens, names: List<Name> }
 
 data Entry { name: Name, token: List<u8> }
 

@@ -36,7 +36,7 @@ fn ring_alarms() {
   )
 }
 
-fn serve(address: net.Address, family: talk.Family) {
+fn serve(address: net.Address, family: credentials.Family) {
   has_listened = listener.serve(
     address.host,
     address.port,

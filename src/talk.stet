@@ -2,11 +2,12 @@
 import error
 import net
 import server/auth_throttle
-import server/config
 import server/listener
 import server/rules
 import ./commands
+import ./credentials { Family }
 import ./household { Name }
+import ./memory
 import ./protocol { Command }
 import ./queries
 import ./rejection { Rejection }
@@ -14,23 +15,11 @@ import ./state { database }
 
 const max_line_size = 8_192
 
-// Releasing takes memory: some for a batch, and some for each held copy. These are above the most
-// that was measured, which was 3 MB and 170 bytes, with the longest names.
-const memory_per_batch = 4 << 20
-const memory_per_held_copy = 400
-
-// A reader's thread is withdrawn in one change, which takes this much for each copy. The most that
-// was measured was about 1,300 bytes, with the longest name.
-fn memory_to_withdraw(reader: Name) -> Int { 500 + 16 * reader.size }
-
 pub const options: listener.Options = listener.Options {
   request_read_timeout: 60s,
   shutdown_timeout: 4s,
   files_per_connection: 0,
 }
-
-// `names` has the owner of each token, once.
-pub data Family { tokens: config.Tokens, names: List<Name> }
 
 // `seen` is how much of the household's inbox this client has been sent. A slow client just falls
 // behind, and delays nobody else.
@@ -146,7 +135,8 @@ fn respond(caller: Name, line: [u8], family: [Name]) -> Text {
 
   match protocol.parse(line) {
     :query(query) => queries.run(database.state(), caller, query, family, Clock.now())
-    :command(:post(_)) if not has_room_for_posts(family) => fail Rejection.full
+    :command(:post(_)) if not memory.has_room_for_posts(database.state(), family) =>
+      fail Rejection.full
     :command(command) => save(caller, command, family)
   }
 }
@@ -167,14 +157,6 @@ fn save(caller: Name, command: Command, family: [Name]) -> Text {
     if reply is some(text) { return text }
     is_partly_saved = true
   }
-}
-
-// Posts are refused while there's still room to release or withdraw those that have been accepted.
-fn has_room_for_posts(family: [Name]) -> Bool {
-  state = database.state()
-  to_release = state.held.size() * memory_per_held_copy
-  to_withdraw = family.map(reader => state.held.count_under(reader) * memory_to_withdraw(reader))
-  config.has_memory_for_growth(memory_per_batch + max(to_release, to_withdraw.max() else 0))
 }
 
 fn refusal(reason: Rejection) -> Text { "ERR {reason.word()} {reason.advice}\n" }
