@@ -1,4 +1,5 @@
 // The requests that write. Each edits a draft of the State, which is discarded if it's rejected.
+import ./batches { Progress }
 import ./delivery
 import ./household { Name }
 import ./posts { Draft, Post, PostId }
@@ -8,9 +9,14 @@ import ./rejection { Rejection }
 import ./state { CopyKey, State }
 import ./withdrawal
 
-// Returns the reply, or none if it has done a batch of the work, and has to be run again.
-pub fn run(edit state: State, caller: Name, command: Command, family: [Name], now: Moment) -> Text?
-    fails Rejection {
+// Makes one change for a command. Once the command is done, it returns the reply.
+pub fn run(
+  edit state: State,
+  caller: Name,
+  command: Command,
+  family: [Name],
+  now: Moment,
+) -> Progress<Text> fails Rejection {
   // A household's timetable only changes by a setting of its own.
   claim every name: Name {
     if name != caller or command is not :set(_) {
@@ -69,7 +75,7 @@ pub fn run(edit state: State, caller: Name, command: Command, family: [Name], no
 
   claim if command is :withdraw(id) { succeeds == ((old state).posts.row(id)?.sender == caller) }
 
-  claim if succeeds and result is not none and command is :withdraw(id) and (old state).is_valid() {
+  claim if succeeds and result is :done(_) and command is :withdraw(id) and (old state).is_valid() {
     every reader: Name {
       if state.held.has((reader, id)) { withdrawal.is_answered(old state, caller, reader, id) }
     }
@@ -85,15 +91,15 @@ pub fn run(edit state: State, caller: Name, command: Command, family: [Name], no
       household.apply(setting)
       state.households.put(caller, household)
       delivery.settle(edit state, caller, now)
-      "OK\n"
+      :done("OK\n")
     }
     :post(draft) => {
       id = delivery.publish(edit state, caller, draft, family, now)
-      queries.list_copies(state, id, family, now)
+      :done(queries.list_copies(state, id, family, now))
     }
     :withdraw(id) => {
-      if not withdrawal.withdraw(edit state, caller, id, now) { return none }
-      queries.list_copies(state, id, family, now)
+      if withdrawal.withdraw(edit state, caller, id, now) is :run_again { return :run_again }
+      :done(queries.list_copies(state, id, family, now))
     }
   }
 }

@@ -1,5 +1,6 @@
 // Gives each reader a copy of a post, and releases it when it's due.
 import time
+import ./batches { max_batch_size }
 import ./household { Name }
 import ./posts { Draft, Post, PostId }
 import ./rejection { Rejection }
@@ -8,10 +9,6 @@ import ./state { CopyKey, Held, Release, State, new_copy_moves_no_other }
 
 // This keeps one runaway client from quickly filling the broker.
 const max_posts_per_day = 5_000
-
-// More copies than this are released or withdrawn in several changes, so that other writers don't
-// wait for all of them. But one reader's thread is always withdrawn in one.
-pub const max_batch_size = 1_000
 
 // A post within the quota is accepted, unless it answers one that its sender can't have seen, or
 // that none of the family has a copy of, or whose writer is another household and has none.
@@ -108,7 +105,7 @@ fn add_copy(edit state: State, reader: Name, id: PostId, now: Moment) {
 // Releases each of a reader's copies that's due, oldest first, and sets their alarm for the next.
 // It has to run when that alarm rings, and whenever the reader changes a setting. A reply is
 // newer than its parent, so one pass releases a whole thread.
-pub fn settle(edit state: State, reader: Name, now: Moment, batch_size: Int = max_batch_size) {
+pub fn settle(edit state: State, reader: Name, now: Moment, batch_size: Size = max_batch_size) {
   claim identical(state.households, (old state).households)
   claim identical(state.withdrawn, (old state).withdrawn)
   claim state.follows_from(old state, now)

@@ -1,6 +1,7 @@
 // A broker with no network or disk, for tests that speak the protocol.
 import time
 import server/saved_state
+import ./batches { Progress }
 import ./commands
 import ./delivery
 import ./household { Name }
@@ -55,18 +56,21 @@ pub fn with_last_days() -> Broker {
 pub fn Broker.ask(edit self, caller: Name, line: Str) -> ignorable List<Text> {
   reply = match protocol.parse(line) {
     :query(query) => queries.run(@state, caller, query, @family, @now)
-    :command(command) => @change(caller, command) else return @ask(caller, line)
+    :command(command) => match @change(caller, command) {
+      :done(text) => text
+      :run_again => return @ask(caller, line)
+    }
   }
 
   reply.lines().map(each_line => copy each_line)
 }
 
-// Saves one change of a command, and returns none if it needs another.
-pub fn Broker.change(edit self, caller: Name, command: protocol.Command) -> Text? {
+// Saves one change of a command.
+pub fn Broker.change(edit self, caller: Name, command: protocol.Command) -> Progress<Text> {
   var draft = copy @state
-  reply = commands.run(edit draft, caller, command, @family, @now)
+  progress = commands.run(edit draft, caller, command, @family, @now)
   @commit(draft)
-  reply
+  progress
 }
 
 // Lets time pass. As main does, it notices a clock that's set back, and rings each alarm at its

@@ -145,7 +145,7 @@ fn respond(caller: Name, line: [u8], family: [Name]) -> Text {
 fn save(caller: Name, command: Command, family: [Name]) -> Text {
   var is_partly_saved = false
   loop {
-    reply = database.change(rules.no_caller(), (state, tx) => {
+    progress = database.change(rules.no_caller(), (state, tx) => {
       commands.run(edit state, caller, command, family, tx.now)
     }) catch error.Error(failure) {
       Log.line("can't save a change: {failure}")
@@ -154,8 +154,10 @@ fn save(caller: Name, command: Command, family: [Name]) -> Text {
       )
     }
 
-    if reply is some(text) { return text }
-    is_partly_saved = true
+    match progress {
+      :done(reply) => return reply
+      :run_again => is_partly_saved = true
+    }
   }
 }
 

@@ -1,5 +1,5 @@
 // Lets a sender take back the copies of a post that are still held.
-import ./delivery { max_batch_size }
+import ./batches { Progress, max_batch_size }
 import ./household { Name }
 import ./posts { PostId }
 import ./rejection { Rejection }
@@ -58,15 +58,15 @@ proof fn has_whole_thread(state: State, keys: [CopyKey], reader: Name, link: Pos
   }
 }
 
-// Returns false if it left some readers for another batch, and has to be run again. Alarms are left
-// alone, since one that rings with nothing due is set again for the next copy.
+// Withdraws one batch of readers' threads. Alarms are left alone, since one that rings with nothing
+// due is set again for the next copy.
 pub fn withdraw(
   edit state: State,
   sender: Name,
   id: PostId,
   now: Moment,
   batch_size: Size = max_batch_size,
-) -> Bool fails Rejection {
+) -> Progress<()> fails Rejection {
   claim identical(state.households, (old state).households)
   claim state.follows_from(old state, now)
   claim if (old state).is_valid() and (old state).has_alarms(now) { state.has_alarms(now) }
@@ -82,7 +82,7 @@ pub fn withdraw(
   }
 
   // Once it's done, a copy is only still held if another household's reply is behind it.
-  claim if succeeds and result and (old state).is_valid() {
+  claim if succeeds and result is :done(_) and (old state).is_valid() {
     every reader: Name {
       if state.held.has((reader, id)) { is_answered(old state, sender, reader, id) }
     }
@@ -100,10 +100,10 @@ pub fn withdraw(
   }
 
   withdraw_copies(edit state, batch.keys, now)
-  batch.is_last
+  batch.progress
 }
 
-data Batch { keys: List<CopyKey>, is_last: Bool }
+data Batch { keys: List<CopyKey>, progress: Progress<()> }
 
 // A reply, a setting or a sunset may come between two batches, so no reader's thread is split. One
 // that's longer than `batch_size` has a batch to itself.
@@ -117,8 +117,8 @@ fn next_batch(state: State, sender: Name, id: PostId, batch_size: Size) -> Batch
     }
   }
 
-  claim result.is_last or not result.keys.is_empty()
-  claim if state.is_valid() and result.is_last {
+  claim result.progress is :done(_) or not result.keys.is_empty()
+  claim if state.is_valid() and result.progress is :done(_) {
     every reader: Name {
       if state.held.has((reader, id)) {
         result.keys.has((reader, id)) or is_answered(state, sender, reader, id)
@@ -143,13 +143,13 @@ fn next_batch(state: State, sender: Name, id: PostId, batch_size: Size) -> Batch
     thread = with_held_replies(state, reader, id)
     if not thread.all(key => state.post(key.1).sender == sender) { continue }
     if not going.is_empty() and going.size + thread.size > batch_size {
-      return Batch { keys: going, is_last: false }
+      return Batch { keys: going, progress: :run_again }
     }
 
     going += thread
   }
 
-  Batch { keys: going, is_last: true }
+  Batch { keys: going, progress: :done(()) }
 }
 
 // Returns a copy, and then each reply that's held behind it at any depth. A reply is newer than its

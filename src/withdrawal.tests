@@ -148,7 +148,8 @@ test "a sender's own replies go with a withdrawn copy, for that reader alone" {
 test "a batch takes as many whole threads as fit, and at least one" {
   (batch_size, taken) = each((1, 3), (5, 3), (6, 6), (8, 6), (9, 9))
   var broker = with_long_thread(2)
-  expect withdraw(edit broker.state, "lagos", PostId(1), broker.now, batch_size) == (taken == 9)
+  progress = withdraw(edit broker.state, "lagos", PostId(1), broker.now, batch_size)
+  expect (progress is :done(_)) == (taken == 9)
   expect broker.state.withdrawn.size() == taken
 }
 
@@ -178,7 +179,7 @@ test "a reader gets all or none of a long thread, whatever comes between two cha
   set_time_limit(120s)
   reply_count = each(400, 2_000)
   var broker = with_long_thread(reply_count)
-  expect broker.change("lagos", :withdraw(PostId(1))) is none
+  expect broker.change("lagos", :withdraw(PostId(1))) is :run_again
 
   var size = reply_count + 1
   holders: List<Name> = ["jakarta", "lagos", "toronto"]
