@@ -46,7 +46,9 @@ pub fn publish(edit state: State, sender: Name, draft: Draft, family: [Name], no
   sent_today = state.posts.count_by(it => it.sent_on, (sender, time.date(now)))
   if sent_today >= max_posts_per_day { fail Rejection.quota }
 
-  readers = readers_of(state, sender, draft, family)
+  readers = readers_of(state, draft, family)
+  if draft.parent is some(parent) { check_reply(state, sender, parent, readers) }
+
   id = PostId(state.posts.size() + 1)
   state.posts.insert(id, Post { sender, sent: now, draft })
   for done, reader in readers {
@@ -64,7 +66,7 @@ pub fn publish(edit state: State, sender: Name, draft: Draft, family: [Name], no
     spec midway = state
     add_copy(edit state, reader, id, now)
 
-    // Without this step, the proof needs the longer search.
+    // This gives the part of `follows_from` that says that no earlier post's time has moved.
     proof new_copy_moves_no_other(old state, midway, state, reader, id, now)
   }
 
@@ -73,33 +75,41 @@ pub fn publish(edit state: State, sender: Name, draft: Draft, family: [Name], no
 
 // A household that joined after a post was sent never gets it, so it gets no replies to it either.
 // Nor does one whose copy was withdrawn.
-fn readers_of(state: State, sender: Name, draft: Draft, family: [Name]) -> List<Name>
-    fails Rejection {
+fn readers_of(state: State, draft: Draft, family: [Name]) -> List<Name> {
   parent = draft.parent else return copy family
+  family.filter(reader => state.has_copy((reader, parent)))
+}
+
+// Refuses a reply to a post that its sender can't have seen, and one that would miss the household
+// that it answers, or reach nobody.
+fn check_reply(state: State, sender: Name, parent: PostId, readers: [Name]) fails Rejection {
   writer = state.posts.get(parent)?.sender else fail Rejection.parent
   if writer != sender {
     if not state.released.has((sender, parent)) { fail Rejection.parent }
     if not state.has_copy((writer, parent)) { fail Rejection.withdrawn }
   }
 
-  readers = family.filter(reader => state.has_copy((reader, parent)))
   if readers.is_empty() { fail Rejection.withdrawn }
-  readers
 }
 
 fn add_copy(edit state: State, reader: Name, id: PostId, now: Moment) {
-  claim state.differs_only_in(old state, (reader, id))
-  claim if (old state).is_valid()
-      and Int(id) == state.posts.size()
-      and not state.withdrawn.has((reader, id))
-      and (if state.parent_of(id) is some(parent) { (old state).has_copy((reader, parent)) })
-      and (old state).has_alarms(now) {
-    state.has_alarms(now)
+  spec key = (reader, id)
+  claim state.differs_only_in(old state, key)
+
+  spec is_owed_a_copy = (old state).is_valid()
+    and Int(id) == (old state).posts.size()
+    and not (old state).withdrawn.has(key)
+    and if (old state).parent_of(id) is some(parent) { (old state).has_copy((reader, parent)) }
+  claim if is_owed_a_copy and (old state).has_alarms(now) { state.has_alarms(now) }
+
+  // This is far quicker to prove here than in the loop of `publish`.
+  claim if is_owed_a_copy and not (state.held.has(key) and state.released.has(key)) {
+    state.is_valid()
   }
 
   state.held.insert((reader, id), Held { since: none })
-  due = offer(edit state, reader, state.schedule(reader), id, now) else return
-  state.ring_by(reader, due)
+  outcome = offer(edit state, reader, state.schedule(reader), id, now)
+  if outcome is :due(at) { state.ring_by(reader, at) }
 }
 
 // Releases each of a reader's copies that's due, oldest first, and sets their alarm for the next.
@@ -156,13 +166,17 @@ pub fn settle(edit state: State, reader: Name, now: Moment, batch_size: Size = m
 
     state.forget_future_wait((reader, id), now)
     prove state.follows_from(old state, now)
-    if offer(edit state, reader, schedule, id, now) is some(due) { state.ring_by(reader, due) }
+    if offer(edit state, reader, schedule, id, now) is :due(at) { state.ring_by(reader, at) }
   }
 }
 
-// Releases a held copy if it's due. Otherwise returns when to offer it again, if time is all that
-// it's waiting for.
-fn offer(edit state: State, reader: Name, schedule: Schedule, id: PostId, now: Moment) -> Moment? {
+// What came of offering a copy. Only one that's `due` later needs an alarm. One that's
+// `behind_a_post` is offered again after that post, and one that's `waiting` when its reader
+// changes a setting or the clock is set back.
+type Outcome = released | due(Moment) | behind_a_post | waiting
+
+// Releases a held copy if it's due.
+fn offer(edit state: State, reader: Name, schedule: Schedule, id: PostId, now: Moment) -> Outcome {
   proved require schedule == state.schedule(reader)
 
   claim state.follows_from(old state, now)
@@ -173,7 +187,7 @@ fn offer(edit state: State, reader: Name, schedule: Schedule, id: PostId, now: M
   claim state.released.has(key)
     == ((old state).released.has(key) or (is_first and (old state).own_time(key, now) == now))
   claim if is_first and state.is_timed(key) {
-    result is some(due) and due > now and state.own_time(key, now) == due
+    result is :due(due) and due > now and state.own_time(key, now) == due
   }
 
   claim state.differs_only_in(old state, key)
@@ -183,18 +197,18 @@ fn offer(edit state: State, reader: Name, schedule: Schedule, id: PostId, now: M
     if state.post(id).draft.parent is some(parent) { (old state).released.has((reader, parent)) }
   }
 
-  if state.awaited_parent(reader, id) is not none { return none }
-  if state.unmet_need((reader, id), schedule) is not none { return none }
+  if state.awaited_parent(reader, id) is not none { return :behind_a_post }
+  if state.unmet_need((reader, id), schedule) is not none { return :waiting }
 
   :at(due) = schedule.due(state.post(id), now) else {
     state.held.put((reader, id), Held { since: now })
-    return none
+    return :waiting
   }
 
-  if due > now { return due }
+  if due > now { return :due(due) }
 
   release(edit state, reader, id, now)
-  none
+  :released
 }
 
 fn release(edit state: State, reader: Name, id: PostId, now: Moment) {
