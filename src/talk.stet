@@ -161,7 +161,7 @@ fn save(caller: Name, command: Command, family: [Name]) -> Text {
   }
 }
 
-fn refusal(reason: Rejection) -> Text { "ERR {reason.word()} {reason.advice}\n" }
+fn refusal(reason: Rejection) -> Text { "ERR {reason.word} {reason.advice}\n" }
 
 pub fn send_goodbye(socket: net.Conn, reason: listener.EndReason) {
   match reason {
