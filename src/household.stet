@@ -35,6 +35,11 @@ pub spec fn Ramadan.is_lapsed(self, moment: Moment) -> Bool {
 // The date of a household's Eid, and the local time at which it wants its greetings.
 pub data Eid { date: time.Date, at: ClockTime, offset: UtcOffset }
 
+// The claims count days by this, and the code by `Ramadan.days_until`.
+spec fn Eid.days_after(self, earlier: time.Date) -> Int {
+  time.epoch_day(@date) - time.epoch_day(earlier)
+}
+
 fn Eid.moment(self) -> Moment { @date.start_of_day() - 1m * @offset + 1m * @at }
 
 // Writes it as a client would.
@@ -44,8 +49,8 @@ pub fn Eid.words(self) -> Text {
 
 fn Ramadan.days_until(self, eid: Eid) -> Int { eid.date.day_number() - @first.day_number() }
 
-// Whether this is the day after the last fast.
-fn Ramadan.ends_with(self, eid: Eid) -> Bool { @days_until(eid) == @length }
+// Whether the last fast is on the day before this Eid.
+fn Ramadan.ends_on_eve_of(self, eid: Eid) -> Bool { @days_until(eid) == @length }
 
 // Rows are kept by date and not by day of Ramadan. When the moon is sighted a day later than
 // expected, the start date moves, but each date's sunset stays where it was.
@@ -54,7 +59,7 @@ pub data Household {
   rows: Map<time.Date, Row> = Map(),
   holds_food: Bool = false,
   eid: Eid? = none,
-} where if @eid is some(given) { @ramadan is some(said) and said.ends_with(given) }
+} where if @eid is some(given) { @ramadan is some(said) and said.ends_on_eve_of(given) }
 
 // Returns none until the household has given its start date.
 pub fn Household.month(self) -> Month? {
@@ -105,10 +110,10 @@ fn Household.day(self, date: time.Date) -> Day {
 pub spec fn Household.has_reached_eid(self, now: Moment) -> Bool {
   @eid is some(eid)
     and @ramadan is some(ramadan)
-    and eid.is_after(ramadan.first, ramadan.length)
+    and eid.days_after(ramadan.first) == ramadan.length
     and has_shown(now, eid.offset, eid.date, eid.at)
     and any eve: time.Date {
-      eid.is_after(eve, 1)
+      eid.days_after(eve) == 1
         and @rows.get(eve) is some(row)
         and has_shown(now, row.offset, eve, row.sunset)
     }
@@ -126,10 +131,6 @@ pub type Setting =
   | eid(Eid)
   | no_eid
 
-spec fn Eid.is_after(self, first: time.Date, days: Int) -> Bool {
-  time.epoch_day(@date) == time.epoch_day(first) + days
-}
-
 // A setting changes what it names, and nothing else, except that an Eid sets the month's length,
 // and a new start date forgets an Eid that's no longer the day after the last fast.
 pub spec fn Household.differs_by(self, earlier: Household, setting: Setting) -> Bool {
@@ -137,14 +138,14 @@ pub spec fn Household.differs_by(self, earlier: Household, setting: Setting) -> 
     :start(ramadan) => @ramadan == ramadan
     :eid(eid) => @ramadan is some(ramadan)
       and earlier.ramadan?.first == ramadan.first
-      and eid.is_after(ramadan.first, ramadan.length)
+      and eid.days_after(ramadan.first) == ramadan.length
     else => @ramadan == earlier.ramadan
   }
 
   eid_is_right = match (setting, earlier.eid) {
     (:eid(eid), _) => @eid == eid
     (:no_eid, _) => @eid is none
-    (:start(ramadan), some(eid)) if not eid.is_after(ramadan.first, ramadan.length) => @eid is none
+    (:start(ramadan), some(eid)) if eid.days_after(ramadan.first) != ramadan.length => @eid is none
     else => @eid == earlier.eid
   }
 
@@ -166,10 +167,10 @@ pub fn Household.apply(edit self, setting: Setting) fails Rejection {
   claim fails == match setting {
     :start(ramadan) => (old @ramadan)?.first == ramadan.first
       and (old @eid) is some(eid)
-      and not eid.is_after(ramadan.first, ramadan.length)
+      and eid.days_after(ramadan.first) != ramadan.length
     :day(date, _) => not (old @rows).has(date) and old @rows.size >= 1_000
     :eid(eid) => not ((old @ramadan) is some(said)
-      and (eid.is_after(said.first, 29) or eid.is_after(said.first, 30)))
+      and (eid.days_after(said.first) == 29 or eid.days_after(said.first) == 30))
     else => false
   }
 
@@ -180,7 +181,7 @@ pub fn Household.apply(edit self, setting: Setting) fails Rejection {
 
   match setting {
     :start(ramadan) => {
-      if @eid is some(eid) and not ramadan.ends_with(eid) {
+      if @eid is some(eid) and not ramadan.ends_on_eve_of(eid) {
         if @ramadan?.first == ramadan.first { fail Rejection.eid_given }
         @eid = none
       }

@@ -55,11 +55,18 @@ pub data Day { date: time.Date, times: Times? }
 // Until now, this date hasn't begun in any time zone.
 fn Day.begun_somewhere(self) -> Moment { @date.start_of_day() - 1m * timetable.eastmost_offset }
 
-// By now, this date's sun has set in every time zone, whatever row is supplied for it.
-fn Day.over_everywhere(self) -> Moment { @date.start_of_day() + 48h }
+// Every `ClockTime` in a row is before this.
+const noon_of_next_date = 36h
 
-// When this lapses as a start date. The next Ramadan is near, and only the household can date it.
-fn Day.lapse(self) -> Moment { @date.start_of_day() + 24h * 350 }
+// By now, this date's sun has set in every time zone, whatever row is supplied for it.
+fn Day.over_everywhere(self) -> Moment {
+  @date.start_of_day() + (noon_of_next_date - 1m * timetable.westmost_offset)
+}
+
+// The next Ramadan begins about 354 days after a start date, and only the household can date it.
+const days_until_lapse = 350
+
+fn lapse_of(start: time.Date) -> Moment { start.start_of_day() + 24h * days_until_lapse }
 
 // The days of Ramadan, in order, and the time that the household gave for its Eid, if any.
 pub type Month { pub readonly days: List<Day>, pub readonly eid: Moment? }
@@ -70,10 +77,10 @@ pub type Month { pub readonly days: List<Day>, pub readonly eid: Moment? }
 spec fn ends_before_lapse(days: [Day], eid: Moment?) -> Bool {
   first = days.first() else return true
   days_are_before = every day in days {
-    if day.times is some(times) { max(times.suhoor, times.sunset) < first.lapse() }
+    if day.times is some(times) { max(times.suhoor, times.sunset) < lapse_of(first.date) }
   }
 
-  days_are_before and if eid is some(given) { given < first.lapse() }
+  days_are_before and if eid is some(given) { given < lapse_of(first.date) }
 }
 
 pub fn Month.new(take days: List<Day>, eid: Moment?) -> Month {
@@ -85,7 +92,7 @@ pub fn Month.new(take days: List<Day>, eid: Moment?) -> Month {
 
 fn Month.last_day(self) -> Day { @days[@days.size - 1] }
 
-pub fn Month.has_lapsed(self, now: Moment) -> Bool { now >= @days[0].lapse() }
+pub fn Month.has_lapsed(self, now: Moment) -> Bool { now >= lapse_of(@days[0].date) }
 
 // Whether the timetable gives this as the sunset, or the predawn meal, of one of its days.
 pub spec fn Month.lists(self, mark: Mark, moment: Moment) -> Bool {
@@ -201,6 +208,10 @@ pub spec fn Month.is_too_late_for_eid(self, moment: Moment) -> Bool {
   moment.micros() >= @days[0].date.start_of_day().micros() + 60 * 86_400_000_000
 }
 
+// For this many days from a start date, an Eid greeting is for that year's Eid. That covers Ramadan
+// and about a month after it. README.md gives the limit.
+const days_for_eid_greetings = 60
+
 // When an Eid greeting is due. That may be before it was sent.
 pub fn Month.on_eid(self, sent: Moment) -> Due {
   // The first of README.md's rules that applies decides.
@@ -212,7 +223,8 @@ pub fn Month.on_eid(self, sent: Moment) -> Due {
     (false, some(given), some(times)) => result == :at(max(given, times.sunset))
   }
 
-  if sent >= @days[0].date.start_of_day() + 24h * 60 { return :waiting(:next_ramadan) }
+  cutoff = @days[0].date.start_of_day() + 24h * days_for_eid_greetings
+  if sent >= cutoff { return :waiting(:next_ramadan) }
   given = @eid else return :waiting(:eid)
   match @last_day().due(:sunset) {
     :at(sunset) => :at(max(given, sunset))
