@@ -50,6 +50,30 @@ type Step =
   | outage(Hours)
   | set_back(Hours)
 
+// What a COPY line says. `day` is the date that it waits for, if that's what it lacks.
+type Told = released(Moment) | due(Moment) | waiting(day: Int?) | withdrawn
+
+// Returns none if the reply has no line for this reader.
+fn read_told(reply: [Text], id: Int, reader: Str) -> Told? {
+  prefix = "COPY {id} {reader} "
+  line = try reply.first_where(found => found.starts_with(prefix))
+  match line.trim_prefix(prefix).words().list() {
+    ["released", at] => :released(time.parse(at) else panic("it's a time"))
+    ["due", at] => :due(time.parse(at) else panic("it's a time"))
+    ["waiting", need] => :waiting(need.strip_prefix("day:").map(date => read_day(date)))
+    ["withdrawn"] => :withdrawn
+    else => panic("a copy has one of those four states")
+  }
+}
+
+fn Told.time(self) -> Moment? {
+  if self is :released(at) | :due(at) { at } else { none }
+}
+
+fn read_day(date: Str) -> Int {
+  (time.Date.parse(date) else panic("it's a date")).day_number()
+}
+
 data World {
   broker: Broker,
   first_fast: Int,
@@ -58,12 +82,12 @@ data World {
   mailboxes: List<Mailbox> = List.filled(family_size, Mailbox()),
   sent: List<Sent> = [],
   arrived: List<(Int, Int)> = [],
-  told: Map<(Int, Int), Text> = Map(),  // what the sender last heard of each held copy
+  told: Map<(Int, Int), Told> = Map(),  // what the sender last heard of each held copy
   set_back_to: Int? = none,             // the earliest that the clock has been set back to
 }
 
 fn World.new(year: Year, week: Week, first_city: City) -> World {
-  first_fast = (time.Date.parse(year.first_fast) else panic("it's a date")).day_number()
+  first_fast = read_day(year.first_fast)
   homes = List.filled_by(family_size, seat => Home {
     city: City.all[(Int(first_city) + seat) % City.all.size],
   })
@@ -79,7 +103,7 @@ fn World.day(self, weekday: Weekday) -> Int { @first_fast + @week.skipped + week
 // A change of settings takes back what senders were told about that household's held copies.
 fn World.set(edit self, seat: Seat, line: Str) {
   expect @broker.ask(@homes[seat].name(), line) == ["OK"]
-  @told.retain((key, words) => key.0 != seat or words == "withdrawn")
+  @told.retain((key, told) => key.0 != seat or told is :withdrawn)
   @run_plain_until(@now())
   for home in @homes {
     expect @broker.ask(home.name(), "TIMETABLE") == home.listing()
@@ -166,7 +190,7 @@ fn World.withdraw(edit self, id: Int, is_by_sender: Bool) {
     if @sent[own - 1].sender != sender { continue }
     lines = @broker.ask(name, "WHEN {own}")
     for seat, home in @homes {
-      if lines.has("COPY {own} {home.name()} withdrawn") { @told[(seat, own)] = "withdrawn" }
+      if read_told(lines, own, home.name()) == :withdrawn { @told[(seat, own)] = :withdrawn }
     }
   }
 }
@@ -213,7 +237,6 @@ fn World.play(edit self, step: Step) {
   }
 
   @check()
-  @compare_with_plain()
 }
 
 // The clock skips these minutes, or goes back if they're negative. Nobody sends anything.
@@ -225,7 +248,7 @@ fn World.jump(edit self, minutes: Int) {
     for edit mailbox in @mailboxes { mailbox.forget_waits_after(now) }
   }
 
-  @told.retain((_, words) => words == "withdrawn" or (minutes > 0 and words.starts_with("waiting")))
+  @told.retain((_, told) => told is :withdrawn or (minutes > 0 and told is :waiting(_)))
   @run_until(now)
 }
 
@@ -237,6 +260,15 @@ fn World.run_until(edit self, minute: Int) {
 fn World.run_plain_until(edit self, minute: Int) {
   now = @now()
   for seat in 0..family_size { @mailboxes[seat].run(@homes[seat], now, minute) }
+}
+
+// ## Checking
+
+// This follows every step.
+fn World.check(edit self) {
+  @check_new_arrivals()
+  @check_what_senders_are_told()
+  @compare_with_plain()
 }
 
 fn World.compare_with_plain(edit self) {
@@ -271,7 +303,7 @@ fn World.compare_with_plain(edit self) {
   }
 }
 
-fn World.check(edit self) {
+fn World.check_new_arrivals(edit self) {
   for seat in 0..family_size {
     known = @arrived.count(key => key.0 == seat)
     for text in @broker.inbox(@homes[seat].name())[known..] {
@@ -280,52 +312,56 @@ fn World.check(edit self) {
       @arrived.push((seat, id))
     }
   }
+}
 
+fn World.check_what_senders_are_told(edit self) {
   for id in 1..=@sent.size {
-    lines = @broker.ask(@homes[@sent[id - 1].sender].name(), "WHEN {id}")
+    reply = @broker.ask(@homes[@sent[id - 1].sender].name(), "WHEN {id}")
     for seat in 0..family_size {
-      prefix = "COPY {id} {@homes[seat].name()} "
-      line = lines.first_where(found => found.starts_with(prefix)) else {
+      told = read_told(reply, id, @homes[seat].name()) else {
         expect @is_below_a_withdrawal(seat, id) and not @told.has((seat, id))
         continue
       }
 
-      words = line.trim_prefix(prefix)
-      expect words.starts_with("released") == @arrived.has((seat, id))
-
-      // A copy is withdrawn for good, and only by its own sender's request.
-      expect (words == "withdrawn") == (@told.get((seat, id)) == "withdrawn")
-
-      // Nothing is overdue, and a time that was given still stands.
-      if words.strip_prefix("due ") is some(at) {
-        expect time.parse(at) is some(due) and due > @broker.now
-      }
-
-      if @told.get((seat, id)) is some(before) {
-        expect if before.starts_with("waiting") {
-          words.starts_with("waiting")
-        } else {
-          words.words().last() == before.words().last()
-        }
-      }
-
-      @told[(seat, id)] = words
-      if words.strip_prefix("waiting day:") is some(date) { @check_wait(seat, id, date) }
+      @check_is_true(seat, id, told)
+      @check_still_stands(seat, id, told)
+      @check_wait(seat, id, told)
+      @told[(seat, id)] = told
     }
+  }
+}
+
+fn World.check_is_true(self, seat: Seat, id: Int, told: Told) {
+  expect (told is :released(_)) == @arrived.has((seat, id))
+
+  // A copy is withdrawn for good, and only by its own sender's request.
+  expect (told is :withdrawn) == (@told.get((seat, id)) == :withdrawn)
+
+  // Nothing is overdue.
+  if told is :due(at) { expect at > @broker.now }
+}
+
+// A time that was given doesn't move, and a wait doesn't end by itself.
+fn World.check_still_stands(self, seat: Seat, id: Int, told: Told) {
+  before = @told.get((seat, id)) else return
+  match before {
+    :released(at) | :due(at) => expect told.time() == at
+    :waiting(_) => expect told is :waiting(_)
+    :withdrawn => expect told is :withdrawn
   }
 }
 
 fn World.is_below_a_withdrawal(self, seat: Seat, id: Int) -> Bool {
   parent = @sent[id - 1].parent else return false
-  @told.get((seat, parent)) == "withdrawn" or @is_below_a_withdrawal(seat, parent)
+  @told.get((seat, parent)) == :withdrawn or @is_below_a_withdrawal(seat, parent)
 }
 
 // Unless a reply is addressed to a day, it doesn't wait for one that's over before its turn comes.
-fn World.check_wait(self, seat: Seat, id: Int, date: Str) {
+fn World.check_wait(self, seat: Seat, id: Int, told: Told) {
+  :waiting(some(day)) = told else return
   Sent { occasion: :now, parent: some(parent), .. } = @sent[id - 1] else return
-  parent_words = @told.get((seat, parent)) else panic("it was checked first")
-  turn = time.parse(parent_words.cut(' ').1 else "") else return  // The parent is waiting too.
-  day = (time.Date.parse(date) else panic("it's a date")).day_number()
+  parent_told = @told.get((seat, parent)) else panic("it was checked first")
+  turn = parent_told.time() else return  // The parent is waiting too.
   var minute = turn.seconds() / 60
 
   // If the clock has been set back since the post came, the reply may have had an earlier turn.
@@ -486,7 +522,6 @@ test "the rules hold in a second year, whoever forgets their start date" (
     for seat, age in spell.ages {
       world.start(seat, world.now() / whole_day - (age else continue), false)
       world.check()
-      world.compare_with_plain()
     }
 
     for step in spell.steps { world.play(step) }
@@ -530,7 +565,6 @@ test "the rules hold when a fast clock is put right" (
     world.play(:post(0, :now, true))
     world.jump(minutes)
     world.check()
-    world.compare_with_plain()
   }
 
   for step in spells[2] { world.play(step) }
