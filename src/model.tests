@@ -405,8 +405,35 @@ fn World.check_arrival(self, seat: Seat, id: Int) {
   }
 }
 
+// ## The weeks
+
 // How a household begins the week. It has supplied every day but `gap`.
 data Outset { is_short: Bool, gap: Weekday? }
+
+const whole_week = Outset { is_short: false, gap: none }
+
+// A household gives its start date, turns its hold on and supplies its days. If it gives an Eid
+// too, that's what makes its month short.
+fn World.set_up(
+  edit self,
+  seat: Seat,
+  outset: Outset,
+  gives_start: Bool = true,
+  eid_at: Gathering? = none,
+) {
+  if gives_start {
+    @play(:start(seat, false, outset.is_short and eid_at is none))
+  }
+
+  @play(:hold(seat, true))
+  if eid_at is some(gathering) {
+    @play(:give_eid(seat, if outset.is_short { 29 } else { 30 }, gathering))
+  }
+
+  for weekday in 0..=4 {
+    if outset.gap != weekday { @play(:supply(seat, weekday, :printed)) }
+  }
+}
 
 // A generated list is usually too short for two posts to be held at once.
 test "the rules hold, whatever the family does" (
@@ -420,11 +447,7 @@ test "the rules hold, whatever the family does" (
   set_time_limit(120s)
   var world = World(year, week, city)
   for seat, outset in outsets {
-    if seat > 0 or not has_latecomer { world.play(:start(seat, false, outset.is_short)) }
-    world.play(:hold(seat, true))
-    for weekday in 0..=4 {
-      if outset.gap != weekday { world.play(:supply(seat, weekday, :printed)) }
-    }
+    world.set_up(seat, outset, gives_start: seat > 0 or not has_latecomer)
   }
 
   for step in steps { world.play(step) }
@@ -445,10 +468,8 @@ test "the rules hold when posts are withdrawn from a thread" (
 ) {
   set_time_limit(120s)
   var world = World(:ordinary, :first, city)
-  for seat in 1..family_size { world.play(:hold(seat, true)) }
-
-  world.play(:start(1, false, false))
-  for weekday in 0..=4 { world.play(:supply(1, weekday, :printed)) }
+  world.set_up(1, whole_week)
+  world.play(:hold(2, true))
 
   world.play(:pass(12))
   world.play(:reach(1, :dawn, 1))
@@ -478,14 +499,7 @@ test "the rules hold at Eid, and a month after it" (
   var world = World(year, :last, city)
   for is_food in [false, true] { world.play(:post(0, :eid, is_food)) }
 
-  for seat, outset in outsets {
-    world.play(:start(seat, false, false))
-    world.play(:hold(seat, true))
-    world.play(:give_eid(seat, if outset.is_short { 29 } else { 30 }, gatherings[seat]))
-    for weekday in 0..=4 {
-      if outset.gap != weekday { world.play(:supply(seat, weekday, :printed)) }
-    }
-  }
+  for seat, outset in outsets { world.set_up(seat, outset, eid_at: gatherings[seat]) }
 
   for (day, steps) in [(28, spells[0]), (59, spells[1])] {
     world.run_until((world.first_fast + day) * whole_day)
@@ -512,11 +526,7 @@ test "the rules hold in a second year, whoever forgets their start date" (
 ) {
   set_time_limit(120s)
   var world = World(year, :first, city)
-  for seat in 0..family_size {
-    world.play(:start(seat, false, false))
-    world.play(:hold(seat, true))
-    for weekday in 0..=4 { world.play(:supply(seat, weekday, :printed)) }
-  }
+  for seat in 0..family_size { world.set_up(seat, whole_week) }
 
   for spell in spells {
     for seat, age in spell.ages {
@@ -550,13 +560,7 @@ test "the rules hold when a fast clock is put right" (
 ) {
   set_time_limit(120s)
   var world = World(:ordinary, week, city)
-  for seat, outset in outsets {
-    world.play(:start(seat, false, outset.is_short))
-    world.play(:hold(seat, true))
-    for weekday in 0..=4 {
-      if outset.gap != weekday { world.play(:supply(seat, weekday, :printed)) }
-    }
-  }
+  for seat, outset in outsets { world.set_up(seat, outset) }
 
   world.play(:pass(hours))
   for (steps, minutes) in [(spells[0], lead.minutes), (spells[1], -lead.minutes)] {
