@@ -53,3 +53,22 @@ pub fn Client.read(edit self, beginning: Str) {
     panic("wrong line")
   }
 }
+
+// Has each household in turn send its quota, and returns how many posts were accepted before the
+// first refusal. `line_for` writes the request for the post with that id.
+pub fn post_until_full(port: net.Port, family: [Text], line_for: fn(Int) -> Text) -> Int {
+  var accepted = 0
+  for name in family {
+    var sender = Client(port, name, 0)
+    for _ in 0..post_count {
+      sender.send(line_for(accepted + 1))
+      if sender.next_line().starts_with("ERR full") { return accepted }
+      accepted += 1
+      for _ in family[1..] { sender.read("COPY {accepted} ") }
+
+      sender.read("OK {accepted}")
+    }
+  }
+
+  panic("the broker never filled up")
+}

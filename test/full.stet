@@ -1,25 +1,7 @@
 // A broker with little memory is filled up, and still has to release all that it accepted.
 import net
 import settings
-import ./broker { Client, post_count, start_broker, stop_broker }
-
-// Returns how many posts were accepted before the first refusal.
-fn post_until_full(port: net.Port, family: [Text], text_size: Size) -> Int {
-  var accepted = 0
-  for name in family {
-    var sender = Client(port, name, 0)
-    for _ in 0..post_count {
-      sender.send("POST now food {"x".repeat(text_size)}")
-      if sender.next_line().starts_with("ERR full") { return accepted }
-      accepted += 1
-      for _ in family[1..] { sender.read("COPY {accepted} ") }
-
-      sender.read("OK {accepted}")
-    }
-  }
-
-  panic("the broker never filled up")
-}
+import ./broker { Client, post_until_full, start_broker, stop_broker }
 
 // Everyone holds food until the broker has no room for more, and then has to get all of it.
 fn check_full(port: net.Port, family_size: Size, name_size: Size, text_size: Size) {
@@ -31,7 +13,7 @@ fn check_full(port: net.Port, family_size: Size, name_size: Size, text_size: Siz
     reader.read("OK")
   }
 
-  accepted = post_until_full(port, family, text_size)
+  accepted = post_until_full(port, family, _ => "POST now food {"x".repeat(text_size)}")
   if accepted < 500 { panic("the broker refused a post while it had room") }
   for name in family {
     var reader = Client(port, name, 0)

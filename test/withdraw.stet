@@ -1,23 +1,17 @@
 // A broker with little memory is filled up, and still has to let its posts be withdrawn.
 import net
 import settings
-import ./broker { Client, start_broker, stop_broker }
+import ./broker { Client, post_until_full, start_broker, stop_broker }
 
 // One household fills the broker with a thread that everyone holds, and then takes it all back.
 fn check_withdrawal(port: net.Port, family_size: Size, name_size: Size, text_size: Size) {
   family = List.filled_by(family_size, index => index.zero_pad(name_size))
   broker = start_broker(port, family, "withdrawn-{family_size}-{name_size}", "32M")
-  var sender = Client(port, family[0], 0), accepted = 0
-  loop {
-    request = if accepted == 0 { "POST eid" } else { "REPLY 1 now" }
-    sender.send("{request} chat {"x".repeat(text_size)}")
-    if sender.next_line().starts_with("ERR full") { break }
-    accepted += 1
-    for _ in family[1..] { sender.read("COPY {accepted} ") }
+  accepted = post_until_full(port, family, id => {
+    "{if id == 1 { "POST eid" } else { "REPLY 1 now" }} chat {"x".repeat(text_size)}"
+  })
 
-    sender.read("OK {accepted}")
-  }
-
+  var sender = Client(port, family[0], 0)
   for (verb, id) in [("WITHDRAW", 1), ("WHEN", accepted)] {
     sender.send("{verb} {id}")
     for name in family { sender.read("COPY {id} {name} withdrawn") }
