@@ -29,15 +29,12 @@
 - A food post that meets a missing day waits until that day is supplied, the start date moves past it or the hold is turned off, even once the day is over, unless the clock is set back to before it began to wait. A reply can only meet one from when its reader has the post that it answers.
 
 ### Delivery, replies and withdrawals
-- A sender's own household is a reader too, by its own timetable.
 - What fell due while the broker was down is released when it starts, but food still waits out any fast.
 - Posts that are released together come in the order that they were sent. Only a post's replies wait behind it.
-- A household can answer only a post that it wrote or has been sent, and can ask `WHEN` only of its own.
 - A household that's added later gets no earlier posts, and no replies to them.
 - If a writer's own copy was withdrawn, nobody else can answer that post, even once the writer has left `HOUSEHOLDS`.
 - `WITHDRAW` also covers a copy whose time has come but that hasn't been released yet, and one for a household that's no longer in `HOUSEHOLDS`.
 
-### Lines and quotas
+### Lines
 - A line that isn't a command, a line that's too long and a refused `HELLO` each close the connection. Blank lines are ignored after `HELLO`.
-- A post can't have control characters, but can have marks of direction.
-- A household can keep 1,000 timetable rows, and send 5,000 posts in each UTC day.
+- A post can have marks of direction, which don't count as control characters.

@@ -1,5 +1,5 @@
-// A slow, plain version of what the broker does for one reader, written from NOTES.md. It has no
-// alarms, and learns when a copy is due by letting time run.
+// A slow, plain version of what the broker does for one reader, written from README.md and
+// NOTES.md. It has no alarms, and learns when a copy is due by letting time run.
 import ./homes { Event, Home, date_word, hour, whole_day }
 
 pub table Meal | event: Event {
